@@ -1,0 +1,18 @@
+# Notes
+
+## Open questions
+- **Is a bridged contact part of a direct one's episode?** The spec could mean either, so each pair of groups is followed in three ways: `direct`, `bridged` and `either`. A caller picks one kind, and doesn't add them up.
+- **Is an episode near an end of the run cut off?** We say yes if a contact just outside the run would have belonged to it. With a grace period of 3, that's an episode with a contact in the first 3 frames or the last 3.
+- **Are boxes always rectangular?** We assume so. A skewed (triclinic) box can't be described.
+- **Can slices of two frames arrive mixed?** We assume not, and refuse a slice of any frame but the open one.
+
+## Rules that must always hold
+1. The neighbors found are those that a direct distance check finds, including across the box's faces.
+2. A separation shorter than the grace period never splits an episode, and any other always does.
+3. An episode that the start or the end of the run may have cut off is marked as incomplete, and no other is.
+4. Every frame of contact is in exactly one episode, and is counted once in the totals.
+5. How a frame is sliced never changes the answer, and a frame with atoms missing is never counted.
+6. A call that's refused changes nothing, and doesn't bring the simulator down.
+7. Memory doesn't grow with the length of the run.
+
+## Other rules
