@@ -1,0 +1,28 @@
+// Distances in a rectangular box whose opposite faces join.
+
+// An atom's position. It needn't be inside the box.
+pub data Point { x: F64, y: F64, z: F64 }
+
+// The lengths of the box's sides.
+pub data BoxSize { x: F64, y: F64, z: F64 }
+
+pub fn Point.is_finite(self) -> Bool { @x.is_finite() and @y.is_finite() and @z.is_finite() }
+
+pub fn BoxSize.is_valid(self) -> Bool { is_length(@x) and is_length(@y) and is_length(@z) }
+
+// Distances are compared by their squares, so a length's square mustn't overflow or vanish.
+pub fn is_length(length: F64) -> Bool {
+  length > 0.0 and F64.smallest_normal() <= length * length <= F64.max_value()
+}
+
+// The direct distance check, between `a` and the nearest image of `b`.
+pub fn BoxSize.is_within(self, a: Point, b: Point, cutoff: F64) -> Bool {
+  x = nearest_image(a.x - b.x, @x)
+  y = nearest_image(a.y - b.y, @y)
+  z = nearest_image(a.z - b.z, @z)
+  x * x + y * y + z * z <= cutoff * cutoff
+}
+
+fn nearest_image(offset: F64, side: F64) -> F64 {
+  offset - side * (offset / side).round_half_even()
+}
