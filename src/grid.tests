@@ -1,0 +1,70 @@
+import random
+
+// Compares the grid with a direct check of every pair, with the first `few_count` atoms as the few.
+// Returns how many pairs are close.
+fn check_pairs(box: BoxSize, positions: [Point], few_count: Size, cutoff: F64) -> ignorable Int {
+  few = List.filled_by(few_count, atom => Size(atom))
+  many = List.filled_by(positions.size - few_count, atom => Size(few_count + atom))
+
+  var found = List<(Size, Size)>(), expected = List<(Size, Size)>()
+  each_close_pair(box, positions, few, many, cutoff, (a, b) => found.push((a, b)))
+  for a in few {
+    for b in many {
+      if box.is_within(positions[a], positions[b], cutoff) { expected.push((a, b)) }
+    }
+  }
+
+  expect found.sorted() == expected
+  found.size
+}
+
+fn cube(side: F64) -> BoxSize { BoxSize { x: side, y: side, z: side } }
+fn along_x(xs: [F64]) -> List<Point> { xs.map(x => Point { x, y: 0.0, z: 0.0 }) }
+
+test "random atoms match a direct check, in boxes from thinner than a cutoff up" (seed: u32) {
+  var rng = random.new(seed)
+  sides = List.filled_by(3, _ => 0.5 + 7.0 * rng.float())
+  positions = List.filled_by(80, _ => {
+    Point { x: 9.0 * rng.normal(), y: 9.0 * rng.normal(), z: 9.0 * rng.normal() }
+  })
+
+  check_pairs(BoxSize { x: sides[0], y: sides[1], z: sides[2] }, positions, 20, 1.0)
+}
+
+test "any finite numbers match a direct check" (box: BoxSize, points: List<Point>, cutoff: F64) {
+  sides = BoxSize { x: box.x.abs(), y: box.y.abs(), z: box.z.abs() }
+  positions = points.filter(point => point.is_finite())
+  if sides.is_valid() and space.is_length(cutoff.abs()) {
+    check_pairs(sides, positions, positions.size / 2, cutoff.abs())
+  }
+}
+
+test "neighbors are found across every face, edge and corner" {
+  ends = [(0.25, 9.75), (5.0, 5.0), (9.75, 0.25)]
+  (x, y, z) = (ends[each(0..3)], ends[each(0..3)], ends[each(0..3)])
+  positions = [Point { x: x.0, y: y.0, z: z.0 }, Point { x: x.1, y: y.1, z: z.1 }]
+  expect check_pairs(cube(10.0), positions, 1, 1.0) == 1
+}
+
+test "rounding loses no pair that's a cutoff apart, on the borders of cells" {
+  cutoff = each(0.1, 0.35, 1.0)
+  layers = each(1..12)
+  side = cutoff * F64(layers)
+  drift = side * each(0.0, -1.0, 1.0e9)
+  borders = List.filled_by(layers + 1, layer => drift + cutoff * F64(layer))
+  xs = borders + borders.map(x => x.nextafter(-1.0e99)) + borders.map(x => x.nextafter(1.0e99))
+  check_pairs(cube(side), along_x(xs + xs), xs.size, cutoff)
+}
+
+test "a vast box needs no vast grid" {
+  expect check_pairs(cube(1.0e12), along_x([0.25, 1.0e12 - 0.25, 2.0]), 1, 1.0) == 1
+}
+
+test "atoms that have flown off hide nobody else's neighbors" {
+  far = F64.max_value()
+  expect check_pairs(cube(0.5), along_x([0.01, far, 0.49, -far, far]), 2, 0.1) >= 2
+}
+
+test "there are no pairs if either side is empty" {
+  expect check_pairs(cube(9.0), along_x([1.0, 1.0]), each(0, 2), 1.0) == 0
+}
