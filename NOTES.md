@@ -16,3 +16,6 @@
 7. Memory doesn't grow with the length of the run.
 
 ## Other rules
+- Only a ligand group and a protein group make a contact. Two ligands, or two parts of the protein, never do.
+- A bridge is one water molecule, which may use a different atom for each end. A chain of two isn't a bridge.
+- A box may be thinner than twice the cutoff. Only the nearest image of an atom counts.
