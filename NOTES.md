@@ -19,3 +19,5 @@
 - Only a ligand group and a protein group make a contact. Two ligands, or two parts of the protein, never do.
 - A bridge is one water molecule, which may use a different atom for each end. A chain of two isn't a bridge.
 - A box may be thinner than twice the cutoff. Only the nearest image of an atom counts.
+- A grace period of 0 acts like one of 1, since a separation lasts at least a frame.
+- The totals, and the episodes from each call, are sorted by ligand group, protein group and kind. A pair that has never touched has no total.
