@@ -1,0 +1,38 @@
+// Puts one frame together from slices, which may come in any order.
+
+import ./problem { Problem }
+import ./space { Point }
+
+pub type Frame {
+  // An atom that hasn't arrived has a stale position.
+  pub readonly positions: List<Point>,
+  pub readonly has_arrived: List<Bool>,
+  pub readonly missing: Int,
+}
+
+pub fn Frame.new(atom_count: Size) -> Frame {
+  Frame {
+    positions: List.filled(atom_count, Point { x: 0.0, y: 0.0, z: 0.0 }),
+    has_arrived: List.filled(atom_count, false),
+    missing: atom_count,
+  }
+}
+
+// Forgets every atom, and keeps the memory for the next frame.
+pub fn Frame.clear(edit self) {
+  @has_arrived.fill(false)
+  @missing = @has_arrived.size
+}
+
+pub fn Frame.add(edit self, first_atom: Int, slice: [Point]) fails Problem {
+  if not 0 <= first_atom <= @positions.size - slice.size { fail :slice_out_of_range }
+  end = first_atom + slice.size
+  if @has_arrived[first_atom..end].find(true) is some(at) { fail :repeated_atom(first_atom + at) }
+  if slice.find_where(point => not point.is_finite()) is some(at) {
+    fail :not_finite(first_atom + at)
+  }
+
+  @positions[first_atom..end].copy_from(slice)
+  @has_arrived[first_atom..end].fill(true)
+  @missing -= slice.size
+}
