@@ -21,3 +21,5 @@
 - A box may be thinner than twice the cutoff. Only the nearest image of an atom counts.
 - A grace period of 0 acts like one of 1, since a separation lasts at least a frame.
 - The totals, and the episodes from each call, are sorted by ligand group, protein group and kind. A pair that has never touched has no total.
+- A slice is refused whole if it repeats an atom or has a coordinate that isn't finite, even for an ignored atom. An empty slice is accepted.
+- A cutoff or a box's side has to be between about 1e-154 and 1e154, so that its square fits in a double.

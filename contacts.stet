@@ -1,1 +1,110 @@
 // Reports how long a ligand stays in contact with each part of a protein, as frames go by.
+//
+// The exports take plain numbers and refuse bad ones with a Problem, since a broken `where` or
+// `require` would abort the simulator.
+
+import ./src/episodes { Episode, Ledger, Total }
+import ./src/frame { Frame }
+import ./src/problem { Problem }
+import ./src/space { BoxSize, Point }
+import ./src/topology { Role, Topology }
+import ./src/touching { Cutoffs }
+
+pub data Settings {
+  cutoffs: Cutoffs,
+  // A separation of fewer frames than this doesn't split an episode.
+  grace_frames: Int,
+}
+
+// What a slice led to. The one that leaves no atoms missing completes the frame, and brings the
+// episodes that are then known to be over. The tracker doesn't keep them.
+pub data Progress { missing_atoms: Int, episodes: List<Episode> }
+
+type Phase = between_frames | filling(BoxSize) | finished
+
+// Follows one run of a simulation.
+pub type Tracker {
+  topology: Topology,
+  cutoffs: Cutoffs,
+  frame: Frame,
+  ledger: Ledger,
+  phase: Phase = :between_frames,
+}
+
+// Starts a run. `roles` has an item for each group, and `group_of_atom` has each atom's group, as
+// an index into `roles`.
+export fn Tracker.new(roles: [Role], group_of_atom: [Int], settings: Settings) -> Tracker
+    fails Problem {
+  Settings { cutoffs, grace_frames } = settings
+  if not space.is_length(cutoffs.direct) or not space.is_length(cutoffs.bridge) { fail :bad_cutoff }
+  if grace_frames < 0 { fail :negative_grace }
+
+  Tracker {
+    topology: Topology.new(roles, group_of_atom),
+    cutoffs,
+    frame: Frame.new(group_of_atom.size),
+    ledger: Ledger.new(grace_frames),
+  }
+}
+
+// Opens the next frame, which has a box of its own, and returns its number. The first is 0.
+export fn Tracker.begin_frame(edit self, box: BoxSize) -> Int fails Problem {
+  @check_between_frames()
+  if not box.is_valid() { fail :bad_box }
+
+  @frame.clear()
+  @phase = :filling(box)
+  @ledger.frames
+}
+
+// Adds the positions of atoms `first_atom`, `first_atom + 1` and so on to the open frame. Slices
+// may have any size and come in any order, so long as each atom comes once.
+export fn Tracker.push_slice(
+  edit self,
+  frame_number: Int,
+  first_atom: Int,
+  positions: [Point],
+) -> Progress fails Problem {
+  box = match @phase {
+    :filling(size) if frame_number == @ledger.frames => size
+    :filling(_) | :between_frames => fail :frame_not_open(frame_number)
+    :finished => fail :run_finished
+  }
+
+  @frame.add(first_atom, positions)
+  if @frame.missing > 0 {
+    return Progress { missing_atoms: @frame.missing, episodes: [] }
+  }
+
+  found = touching.find_contacts(@topology, @cutoffs, box, @frame.positions)
+  @phase = :between_frames
+  Progress { missing_atoms: 0, episodes: @ledger.record(found) }
+}
+
+// Drops the open frame, if there is one, as if it had never been begun.
+export fn Tracker.discard_frame(edit self) {
+  if @phase is :filling(_) { @phase = :between_frames }
+}
+
+// Ends the run, and returns the episodes that this cuts off. The totals can still be read.
+export fn Tracker.finish(edit self) -> List<Episode> fails Problem {
+  @check_between_frames()
+  @phase = :finished
+  @ledger.unfinished()
+}
+
+// Returns how many frames each contact has held in, of those completed so far.
+export fn Tracker.totals(self) -> List<Total> { @ledger.totals() }
+
+export fn Tracker.frames_completed(self) -> Int { @ledger.frames }
+
+// Says what a problem is, in English.
+export fn describe(refusal: Problem) -> Text { "{refusal}" }
+
+fn Tracker.check_between_frames(self) fails Problem {
+  match @phase {
+    :between_frames => {}
+    :filling(_) => fail :frame_incomplete(@frame.missing)
+    :finished => fail :run_finished
+  }
+}

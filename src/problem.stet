@@ -2,19 +2,34 @@
 pub type Problem =
   // This atom's group isn't in the list of roles.
   | unknown_group(Int)
+  | bad_cutoff
+  | negative_grace
+  | bad_box
+  // The slice is for this frame, which isn't the one that's being filled.
+  | frame_not_open(Int)
   | slice_out_of_range
   // This atom has already been pushed in this frame.
   | repeated_atom(Int)
   // This atom has a coordinate that's infinite or NaN.
   | not_finite(Int)
+  // The open frame still lacks this many atoms.
+  | frame_incomplete(Int)
+  | run_finished
 
 pub Problem is Shown {
   fn text(self) -> Text {
     match self {
       :unknown_group(atom) => "atom {atom} is in a group that has no role"
+      :bad_cutoff => "a cutoff has to be positive, with a square that a double can hold"
+      :negative_grace => "the grace period can't be negative"
+      :bad_box => "a box's sides have to be positive, with squares that a double can hold"
+      :frame_not_open(frame) => "frame {frame} isn't open"
       :slice_out_of_range => "the slice has atoms that the system doesn't"
       :repeated_atom(atom) => "atom {atom} has already been pushed in this frame"
       :not_finite(atom) => "atom {atom} has a coordinate that isn't finite"
+      :frame_incomplete(missing) =>
+        "the open frame still lacks {missing.with_noun("atom", "atoms")}"
+      :run_finished => "the run has finished"
     }
   }
 }

@@ -1,0 +1,123 @@
+import random
+import ./src/touching { Contact, Kind }
+
+const box = BoxSize { x: 10.0, y: 10.0, z: 10.0 }
+const settings = Settings { cutoffs: Cutoffs { direct: 1.5, bridge: 1.0 }, grace_frames: 2 }
+
+fn along_x(xs: [F64]) -> List<Point> { xs.map(x => Point { x, y: 0.0, z: 0.0 }) }
+
+// These are frames of one ligand atom, one protein atom and one water atom.
+const apart = along_x([5.0, 0.5, 7.0])
+const direct = along_x([9.5, 0.5, 7.0])
+const bridged = along_x([8.5, 0.5, 9.5])
+
+fn three_atoms() -> Tracker {
+  Tracker.new([:ligand, :protein, :water], [0, 1, 2], settings)
+}
+
+fn Tracker.play(edit self, frames: [List<Point>]) -> List<Episode> {
+  var ended = List<Episode>()
+  for positions in frames {
+    number = @begin_frame(box)
+    ended.append(@push_slice(number, 0, positions).episodes)
+  }
+
+  ended
+}
+
+fn spans(found: [Episode]) -> List<(Kind, Int, Int)> {
+  found.map(episode => (episode.contact.kind, episode.first_frame, episode.last_frame))
+}
+
+test "a contact that a water takes over is one episode of the kind `either`" {
+  var tracker = three_atoms()
+  ended = tracker.play([apart, apart, direct, direct, apart, bridged, apart, apart])
+  expect spans(ended) == [(:direct, 2, 3), (:bridged, 5, 5), (:either, 2, 5)]
+  expect ended.all(episode => not episode.cut_by_start and not episode.cut_by_end)
+  expect tracker.finish() == []
+  expect tracker.totals().map(total => total.frames) == [2, 1, 3]
+  expect tracker.frames_completed() == 8
+}
+
+test "each frame is measured in its own box" {
+  var tracker = three_atoms()
+  for x in [10.0, 11.0] {
+    number = tracker.begin_frame(BoxSize { ..box, x })
+    _ = tracker.push_slice(number, 0, direct)
+  }
+
+  expect spans(tracker.finish()) == [(:direct, 0, 0), (:either, 0, 0)]
+}
+
+test "a frame with atoms missing isn't counted, and has to be completed or discarded" {
+  var tracker = three_atoms()
+  expect tracker.begin_frame(box) == 0
+  expect tracker.push_slice(0, 0, direct[..2]) == Progress { missing_atoms: 1, episodes: [] }
+  expect tracker.begin_frame(box) fails :frame_incomplete(1)
+  expect tracker.finish() fails :frame_incomplete(1)
+  expect tracker.totals() == [] and tracker.frames_completed() == 0
+
+  tracker.discard_frame()
+  expect tracker.play([bridged]) == []
+  expect spans(tracker.finish()) == [(:bridged, 0, 0), (:either, 0, 0)]
+}
+
+test "a slice has to be for the open frame" {
+  var tracker = three_atoms()
+  expect tracker.push_slice(0, 0, direct) fails :frame_not_open(0)
+  _ = tracker.play([direct])
+  expect tracker.push_slice(0, 0, []) fails :frame_not_open(0)
+  expect tracker.begin_frame(box) == 1
+  expect tracker.push_slice(0, 0, direct) fails :frame_not_open(0)
+  expect tracker.push_slice(2, 0, direct) fails :frame_not_open(2)
+}
+
+test "a finished run stays finished" {
+  var tracker = three_atoms()
+  expect tracker.finish() == []
+  tracker.discard_frame()
+  expect tracker.begin_frame(box) fails :run_finished
+  expect tracker.push_slice(0, 0, direct) fails :run_finished
+  expect tracker.finish() fails :run_finished
+}
+
+test "bad settings and boxes are refused" {
+  bad = each(0.0, -1.0, F64.nan(), F64.infinity())
+  for cutoffs in [Cutoffs { direct: bad, bridge: 1.0 }, Cutoffs { direct: 1.0, bridge: bad }] {
+    expect Tracker.new([], [], Settings { ..settings, cutoffs }) fails :bad_cutoff
+  }
+
+  expect Tracker.new([], [], Settings { ..settings, grace_frames: -1 }) fails :negative_grace
+
+  var tracker = three_atoms()
+  for size in [BoxSize { ..box, x: bad }, BoxSize { ..box, y: bad }, BoxSize { ..box, z: bad }] {
+    expect tracker.begin_frame(size) fails :bad_box
+  }
+}
+
+test "neither slicing nor refused slices change the answer" (seed: u32) {
+  var rng = random.new(seed)
+  roles = List.filled_by(12, group => Role.all[group % 3])
+  var whole = Tracker.new(roles, List.filled_by(24, atom => atom / 2), settings)
+  var sliced = copy whole
+
+  for _ in 0..8 {
+    positions = along_x(List.filled_by(24, _ => 20.0 * rng.normal()))
+    size = 1 + rng.below(24)
+    var starts = List.filled_by(positions.size.ceil_div(size), at => at * size)
+    rng.shuffle(edit starts)
+
+    number = sliced.begin_frame(box)
+    var ended = List<Episode>()
+    for start in starts {
+      expect sliced.push_slice(number, start, along_x([F64.nan()])) fails :not_finite(_)
+      slice = positions[start..].first_items(size)
+      ended.append(sliced.push_slice(number, start, slice).episodes)
+    }
+
+    expect ended == whole.play([positions])
+    expect sliced.totals() == whole.totals()
+  }
+
+  expect sliced.finish() == whole.finish()
+}
