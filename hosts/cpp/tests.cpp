@@ -1,0 +1,219 @@
+// Tests the built library from C++, against a reference that stores the whole trajectory and
+// measures every pair of atoms.
+#include <algorithm>
+#include <cmath>
+#include <map>
+#include <mutex>
+#include <random>
+#include <thread>
+#include <tuple>
+
+#include "check.hpp"
+#include "contacts.hpp"
+
+using namespace contacts;
+using std::int64_t;
+
+namespace {
+
+using Key = std::tuple<int64_t, int64_t, Kind>;
+
+struct Frame {
+  BoxSize box;
+  std::vector<Point> positions;
+};
+
+struct Run {
+  std::vector<Role> roles;
+  std::vector<int64_t> group_of_atom;
+  Settings settings;
+  std::vector<Frame> frames;
+};
+
+struct Report {
+  std::vector<std::tuple<Key, int64_t, int64_t, int64_t, bool, bool>> episodes;
+  std::map<Key, int64_t> totals;
+};
+
+// Atoms wander through a box that changes size. They keep to multiples of 0.1, so that many pairs
+// are a cutoff apart but for rounding.
+Run random_run(std::mt19937& random) {
+  auto tenths = [&](int low, int high) { return 0.1 * (low + int(random() % (high - low + 1))); };
+  Run run{{}, {}, {{0.7, 0.5}, int64_t(random() % 5)}, {}};
+  for (int group = 0; group < 24; ++group) run.roles.push_back(Role(group % 4));
+
+  std::vector<Point> positions;
+  for (int atom = 0; atom < 72; ++atom) {
+    run.group_of_atom.push_back(random() % run.roles.size());
+    positions.push_back({tenths(-90, 90), tenths(-90, 90), tenths(-90, 90)});
+  }
+
+  BoxSize box{tenths(6, 60), tenths(6, 60), tenths(6, 60)};
+  for (int frame = 0; frame < 40; ++frame) {
+    for (Point& p : positions) p = {p.x + tenths(-2, 2), p.y + tenths(-2, 2), p.z + tenths(-2, 2)};
+    if (frame % 10 == 9) box.y += 0.1;
+    run.frames.push_back({box, positions});
+  }
+  return run;
+}
+
+double distance_squared(const BoxSize& box, const Point& a, const Point& b) {
+  auto nearest = [](double offset, double side) { return offset - side * std::rint(offset / side); };
+  double x = nearest(a.x - b.x, box.x), y = nearest(a.y - b.y, box.y), z = nearest(a.z - b.z, box.z);
+  return x * x + y * y + z * z;
+}
+
+std::vector<Key> reference_contacts(const Run& run, const Frame& frame) {
+  std::size_t groups = run.roles.size();
+  std::vector<std::vector<double>> closest(groups, std::vector<double>(groups, INFINITY));
+  for (std::size_t a = 0; a < frame.positions.size(); ++a) {
+    for (std::size_t b = 0; b < frame.positions.size(); ++b) {
+      double& best = closest[run.group_of_atom[a]][run.group_of_atom[b]];
+      best = std::min(best, distance_squared(frame.box, frame.positions[a], frame.positions[b]));
+    }
+  }
+
+  auto [direct, bridge] = run.settings.cutoffs;
+  std::vector<Key> found;
+  for (std::size_t ligand = 0; ligand < groups; ++ligand) {
+    if (run.roles[ligand] != contacts_Role_ligand) continue;
+    for (std::size_t protein = 0; protein < groups; ++protein) {
+      if (run.roles[protein] != contacts_Role_protein) continue;
+      bool is_direct = closest[ligand][protein] <= direct * direct, is_bridged = false;
+      for (std::size_t water = 0; water < groups; ++water) {
+        is_bridged |= run.roles[water] == contacts_Role_water &&
+                      std::max(closest[water][ligand], closest[water][protein]) <= bridge * bridge;
+      }
+      if (is_direct) found.emplace_back(ligand, protein, contacts_Kind_direct);
+      if (is_bridged) found.emplace_back(ligand, protein, contacts_Kind_bridged);
+      if (is_direct || is_bridged) found.emplace_back(ligand, protein, contacts_Kind_either);
+    }
+  }
+  return found;
+}
+
+Report reference_report(const Run& run) {
+  int64_t frames = run.frames.size();
+  std::map<Key, std::vector<int64_t>> history;
+  for (int64_t frame = 0; frame < frames; ++frame) {
+    for (const Key& key : reference_contacts(run, run.frames[frame])) history[key].push_back(frame);
+  }
+
+  auto joins = [&](int64_t earlier, int64_t later) {
+    int64_t separation = later - earlier - 1;
+    return separation == 0 || separation < run.settings.grace_frames;
+  };
+
+  Report report;
+  for (const auto& [key, held] : history) {
+    report.totals[key] = held.size();
+    for (std::size_t first = 0, last = 0; last < held.size(); ++last) {
+      if (last + 1 < held.size() && joins(held[last], held[last + 1])) continue;
+      report.episodes.emplace_back(key, held[first], held[last], last - first + 1,
+                                   joins(-1, held[first]), joins(held[last], frames));
+      first = last + 1;
+    }
+  }
+  return report;
+}
+
+// Each frame's slices are pushed by several threads at once, which share a lock.
+Report tracked_report(const Run& run, std::size_t slice_size, std::size_t thread_count) {
+  Report report;
+  auto key_of = [](const Contact& c) { return Key{c.ligand, c.protein, c.kind}; };
+  auto keep = [&](const std::vector<Episode>& episodes) {
+    for (const Episode& e : episodes) {
+      report.episodes.emplace_back(key_of(e.contact), e.first_frame, e.last_frame, e.contact_frames,
+                                   e.cut_by_start, e.cut_by_end);
+    }
+  };
+
+  Tracker tracker(run.roles, run.group_of_atom, run.settings);
+  std::mutex mutex;
+  for (const Frame& frame : run.frames) {
+    int64_t number = tracker.begin_frame(frame.box);
+    auto push_from = [&](std::size_t atom) {
+      for (; atom < frame.positions.size(); atom += thread_count * slice_size) {
+        std::size_t count = std::min(slice_size, frame.positions.size() - atom);
+        std::lock_guard lock(mutex);
+        keep(tracker.push_slice(number, atom, &frame.positions[atom], count).episodes);
+      }
+    };
+
+    std::vector<std::thread> threads;
+    for (std::size_t i = 1; i < thread_count; ++i) threads.emplace_back(push_from, i * slice_size);
+    push_from(0);
+    for (std::thread& thread : threads) thread.join();
+  }
+
+  keep(tracker.finish());
+  std::sort(report.episodes.begin(), report.episodes.end());
+  for (const Total& total : tracker.totals()) report.totals[key_of(total.contact)] += total.frames;
+  return report;
+}
+
+void test_random_runs_match_the_reference() {
+  std::map<Kind, int> episodes_by_kind;
+  for (unsigned seed = 0; seed < 300; ++seed) {
+    std::mt19937 random(seed);
+    Run run = random_run(random);
+    Report expected = reference_report(run);
+    Report found = tracked_report(run, 1 + random() % 80, 1 + seed % 3);
+    CHECK(found.episodes == expected.episodes);
+    CHECK(found.totals == expected.totals);
+    for (const auto& episode : found.episodes) ++episodes_by_kind[std::get<2>(std::get<0>(episode))];
+  }
+
+  CHECK(episodes_by_kind[contacts_Kind_direct] > 1000);
+  CHECK(episodes_by_kind[contacts_Kind_bridged] > 1000);
+}
+
+template <class Exception = Error, class Call>
+std::string refusal(Call call) {
+  try {
+    call();
+  } catch (const Exception& error) {
+    return error.what();
+  }
+  return "accepted";
+}
+
+void test_bad_groups_are_refused() {
+  Settings settings{{1, 1}, 2};
+  CHECK(refusal([&] { Tracker({contacts_Role_ligand}, {0, 1}, settings); }) ==
+        "atom 1 is in a group that has no role");
+  CHECK(refusal<std::invalid_argument>([&] { Tracker({Role(4)}, {0}, settings); }) ==
+        "a group's role is unknown");
+}
+
+void test_a_tracker_survives_refusals_and_a_move() {
+  Tracker tracker({contacts_Role_ligand, contacts_Role_protein}, {0, 1}, {{1, 1}, 2});
+  const Point good[] = {{0.25, 0, 0}, {9.75, 0, 0}}, bad{NAN, 0, 0};
+  auto push = [&](int64_t frame, int64_t atom, const Point* position) {
+    return refusal([&] { return tracker.push_slice(frame, atom, position, 1); });
+  };
+
+  CHECK(tracker.begin_frame({10, 10, 10}) == 0);
+  CHECK(tracker.push_slice(0, 0, nullptr, 0).missing_atoms == 2);
+  CHECK(push(0, 0, good) == "accepted");
+  CHECK(push(0, 0, good) == "atom 0 has already been pushed in this frame");
+  CHECK(push(1, 1, good) == "frame 1 isn't open");
+  CHECK(push(0, INT64_MAX, good) == "the slice has atoms that the system doesn't");
+  CHECK(push(0, 1, &bad) == "atom 1 has a coordinate that isn't finite");
+  CHECK(refusal([&] { return tracker.finish(); }) == "the open frame still lacks 1 atom");
+
+  Tracker moved = std::move(tracker);
+  moved.discard_frame();
+  CHECK(moved.push_slice(moved.begin_frame({10, 10, 10}), 0, good, 2).missing_atoms == 0);
+  std::vector<Episode> episodes = moved.finish();
+  CHECK(episodes.size() == 2 && episodes[0].cut_by_start && episodes[0].cut_by_end);
+  CHECK(moved.frames_completed() == 1);
+}
+
+}  // namespace
+
+int main() {
+  test_random_runs_match_the_reference();
+  test_bad_groups_are_refused();
+  test_a_tracker_survives_refusals_and_a_move();
+}
