@@ -15,3 +15,7 @@ compile() {
 # A fused multiply-add would round the reference's distances differently from the library's.
 compile tests -ffp-contract=off
 dist/tests
+
+compile demo
+dist/demo > dist/demo.txt
+diff hosts/cpp/demo.expected dist/demo.txt
