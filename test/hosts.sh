@@ -19,3 +19,6 @@ dist/tests
 compile demo
 dist/demo > dist/demo.txt
 diff hosts/cpp/demo.expected dist/demo.txt
+
+compile scale
+dist/scale
