@@ -1,5 +1,7 @@
 // Turns each frame's contacts into episodes and totals, without keeping the frames.
 
+part history
+
 import ./touching { Contact }
 
 // A stretch of contact, in which every separation is shorter than the grace period.
@@ -24,14 +26,22 @@ type Stretch { first_frame: Int, last_frame: Int, contact_frames: Int }
 
 pub type Ledger {
   // The shortest separation that ends an episode.
-  min_gap: Int,
+  pub readonly min_gap: Int,
   pub readonly frames: Size = 0,
   open: Map<Contact, Stretch> = Map(),
   counts: Map<Contact, Int> = Map(),
+  // Every frame's contacts. Only the claims see this, and it's never stored.
+  pub readonly history: ProofOnly<List<Set<Contact>>> = proof_only([]),
 }
+  claim @min_gap >= 1 and @frames == @history.size
+  claim every contact: Contact {
+    (@counts.get(contact) else 0) == frames_held(@history, contact)
+  }
+  claim every contact: Contact { is_tracked(@history, @min_gap, contact, @open.get(contact)) }
 
 pub fn Ledger.new(grace_frames: Int) -> Ledger {
   require grace_frames >= 0
+  claim result.min_gap == max(grace_frames, 1) and result.history.size == 0
 
   // A separation lasts at least a frame, so a grace period of 0 acts like one of 1.
   Ledger { min_gap: max(grace_frames, 1) }
@@ -39,23 +49,64 @@ pub fn Ledger.new(grace_frames: Int) -> Ledger {
 
 // Adds the next frame, and returns the episodes that no later frame could extend.
 pub fn Ledger.record(edit self, contacts: Set<Contact>) -> List<Episode> {
-  frame = @frames
-  for contact in contacts {
-    @open[contact] = extended(@open.get(contact), frame)
-    @counts.increment(contact)
+  claim identical(@history, old @history + [contacts]) and @min_gap == old @min_gap
+  claim every episode in result {
+    is_episode(@history, @min_gap, episode) and not episode.cut_by_end
   }
 
+  // Each episode comes out once, in the frame that makes the separation after it long enough.
+  claim every contact: Contact {
+    result.count(episode => episode.contact == contact)
+      == Int(has_just_ended(@history, @min_gap, contact))
+  }
+
+  spec before = self
+  (frame, min_gap) = (@frames, @min_gap)
+  extend_all(edit @open, contacts, frame)
+  count_all(edit @counts, contacts)
+  ended = remove_ended(edit @open, frame - min_gap)
   @frames += 1
-  min_gap = @min_gap
-  ended = @open.filter((_, stretch) => frame - stretch.last_frame >= min_gap)
-  @open.retain((_, stretch) => frame - stretch.last_frame < min_gap)
+  @history = proof_only(@history + [contacts])
+
+  prove every contact: Contact {
+    is_tracked(@history, min_gap, contact, @open.get(contact))
+      and ended.has(contact) == has_just_ended(@history, min_gap, contact)
+      and if ended.get(contact) is some(stretch) {
+        is_episode(@history, min_gap, episode_of(contact, stretch, min_gap, false))
+      }
+  } by {
+    one_more_frame(before.history, contacts, min_gap, contact, before.open.get(contact))
+  }
+
   episodes_of(ended, min_gap, cut_by_end: false)
 }
 
 // Returns the episodes that are cut off if the run ends now.
-pub fn Ledger.unfinished(self) -> List<Episode> { episodes_of(@open, @min_gap, cut_by_end: true) }
+pub fn Ledger.unfinished(self) -> List<Episode> {
+  claim every episode in result {
+    is_episode(@history, @min_gap, episode) and episode.cut_by_end
+  }
+
+  claim every contact: Contact {
+    result.count(episode => episode.contact == contact)
+      == Int(not is_apart(@history, contact, @frames - @min_gap, @frames))
+  }
+
+  prove every contact, stretch in @open {
+    is_episode(@history, @min_gap, episode_of(contact, stretch, @min_gap, true))
+  } by {
+    latest_is_episode(@history, @min_gap, contact, stretch)
+  }
+
+  episodes_of(@open, @min_gap, cut_by_end: true)
+}
 
 pub fn Ledger.totals(self) -> List<Total> {
+  claim every total in result { total.frames == frames_held(@history, total.contact) }
+  claim every contact: Contact {
+    frames_held(@history, contact) == 0 or any total in result { total.contact == contact }
+  }
+
   @counts.map((contact, frames) => Total { contact, frames }).sorted_by(it => order(it.contact))
 }
 
@@ -64,18 +115,61 @@ fn extended(before: Stretch?, frame: Int) -> Stretch {
   Stretch { ..stretch, last_frame: frame, contact_frames: stretch.contact_frames + 1 }
 }
 
-fn episodes_of(stretches: Map<Contact, Stretch>, min_gap: Int, cut_by_end: Bool) -> List<Episode> {
-  var episodes = stretches.map((contact, stretch) => Episode {
-    contact,
-    first_frame: stretch.first_frame,
-    last_frame: stretch.last_frame,
-    contact_frames: stretch.contact_frames,
-    cut_by_start: stretch.first_frame < min_gap,
-    cut_by_end,
-  })
+fn extend_all(edit open: Map<Contact, Stretch>, contacts: Set<Contact>, frame: Int) {
+  claim every contact: Contact {
+    if contacts.has(contact) {
+      open.get(contact) == extended((old open).get(contact), frame)
+    } else {
+      open.get(contact) == (old open).get(contact)
+    }
+  }
 
+  for contact in contacts { open[contact] = extended(open.get(contact), frame) }
+}
+
+fn count_all(edit counts: Map<Contact, Int>, contacts: Set<Contact>) {
+  claim every contact: Contact {
+    (counts.get(contact) else 0) == ((old counts).get(contact) else 0) + Int(contacts.has(contact))
+  }
+
+  for contact in contacts { counts.get_or_insert(contact, 0) += 1 }
+}
+
+// Takes out the stretches that have had no contact after `frame`.
+fn remove_ended(edit open: Map<Contact, Stretch>, frame: Int) -> Map<Contact, Stretch> {
+  claim every contact: Contact {
+    if (old open).get(contact) is some(stretch) and stretch.last_frame <= frame {
+      result.get(contact) == stretch and not open.has(contact)
+    } else {
+      open.get(contact) == (old open).get(contact) and not result.has(contact)
+    }
+  }
+
+  ended = open.filter((_, stretch) => stretch.last_frame <= frame)
+  open.retain((_, stretch) => stretch.last_frame > frame)
+  ended
+}
+
+fn episodes_of(stretches: Map<Contact, Stretch>, min_gap: Int, cut_by_end: Bool) -> List<Episode> {
+  claim every episode in result {
+    stretches.get(episode.contact) is some(stretch)
+      and episode == episode_of(episode.contact, stretch, min_gap, cut_by_end)
+  }
+
+  claim every contact: Contact {
+    result.count(episode => episode.contact == contact) == Int(stretches.has(contact))
+  }
+
+  var episodes =
+    stretches.map((contact, stretch) => episode_of(contact, stretch, min_gap, cut_by_end))
   episodes.sort_by(episode => order(episode.contact))
   episodes
+}
+
+fn episode_of(contact: Contact, stretch: Stretch, min_gap: Int, cut_by_end: Bool) -> Episode {
+  Stretch { first_frame, last_frame, contact_frames } = stretch
+  cut_by_start = first_frame < min_gap
+  Episode { contact, first_frame, last_frame, contact_frames, cut_by_start, cut_by_end }
 }
 
 fn order(contact: Contact) -> (Int, Int, Int) {

@@ -1,0 +1,118 @@
+// Says what an episode is, in terms of the whole history of a run. Only the claims use this.
+
+part of episodes
+
+spec fn holds(history: [Set<Contact>], contact: Contact, frame: Int) -> Bool {
+  0 <= frame < history.size and history[frame].has(contact)
+}
+
+pub spec fn frames_held(history: [Set<Contact>], contact: Contact) -> Int {
+  history.count(contacts => contacts.has(contact))
+}
+
+spec fn is_apart(history: [Set<Contact>], contact: Contact, start: Int, end: Int) -> Bool {
+  every frame in start..end { not holds(history, contact, frame) }
+}
+
+// The contact holds in `first` and `last`, with a long separation just before and none between.
+spec fn is_stretch(
+  history: [Set<Contact>],
+  min_gap: Int,
+  contact: Contact,
+  first: Int,
+  last: Int,
+) -> Bool {
+  first <= last
+    and holds(history, contact, first)
+    and holds(history, contact, last)
+    and is_apart(history, contact, first - min_gap, first)
+    and every frame in first + 1..last + 1 {
+      not is_apart(history, contact, frame - min_gap, frame)
+    }
+}
+
+// An episode is a stretch that can't be made longer. It's cut off where a contact just outside the
+// run would have made it longer.
+pub spec fn is_episode(history: [Set<Contact>], min_gap: Int, episode: Episode) -> Bool {
+  (contact, first, last) = (episode.contact, episode.first_frame, episode.last_frame)
+  is_stretch(history, min_gap, contact, first, last)
+    and is_apart(history, contact, last + 1, last + 1 + min_gap)
+    and episode.contact_frames == frames_held(history[first..last + 1], contact)
+    and episode.cut_by_start == (first - min_gap < 0)
+    and episode.cut_by_end == (last + min_gap >= history.size)
+}
+
+pub spec fn has_just_ended(history: [Set<Contact>], min_gap: Int, contact: Contact) -> Bool {
+  holds(history, contact, history.size - min_gap - 1)
+    and is_apart(history, contact, history.size - min_gap, history.size)
+}
+
+// The stretch describes the contact's latest episode.
+spec fn is_latest(
+  history: [Set<Contact>],
+  min_gap: Int,
+  contact: Contact,
+  stretch: Stretch,
+) -> Bool {
+  (first, last) = (stretch.first_frame, stretch.last_frame)
+  is_stretch(history, min_gap, contact, first, last)
+    and stretch.contact_frames == frames_held(history[first..], contact)
+    and is_apart(history, contact, last + 1, history.size)
+}
+
+// A contact has an open stretch just when the next frame could extend its latest episode.
+spec fn is_tracked(
+  history: [Set<Contact>],
+  min_gap: Int,
+  contact: Contact,
+  open: Stretch?,
+) -> Bool {
+  stretch = open else return is_apart(history, contact, history.size - min_gap, history.size)
+  is_latest(history, min_gap, contact, stretch) and history.size - stretch.last_frame <= min_gap
+}
+
+proof fn latest_is_episode(
+  history: [Set<Contact>],
+  min_gap: Int,
+  contact: Contact,
+  stretch: Stretch,
+) {
+  require 1 <= min_gap <= Int.max_value(), is_latest(history, min_gap, contact, stretch)
+  claim is_episode(
+    history,
+    min_gap,
+    episode_of(contact, stretch, min_gap, stretch.last_frame + min_gap >= history.size),
+  )
+
+  prove frames_held(history[stretch.last_frame + 1..], contact) == 0
+}
+
+proof fn one_more_frame(
+  history: [Set<Contact>],
+  contacts: Set<Contact>,
+  min_gap: Int,
+  contact: Contact,
+  open: Stretch?,
+) {
+  require 1 <= min_gap <= Int.max_value(),
+    history.size <= Int.max_value(),
+    is_tracked(history, min_gap, contact, open)
+
+  spec next = history + [contacts]
+  claim if contacts.has(contact) {
+    is_latest(next, min_gap, contact, extended(open, history.size))
+  } else if open is some(stretch) {
+    is_latest(next, min_gap, contact, stretch)
+      and is_episode(
+        next,
+        min_gap,
+        episode_of(contact, stretch, min_gap, stretch.last_frame + min_gap >= next.size),
+      )
+  } else {
+    is_apart(next, contact, history.size - min_gap, next.size)
+  }
+
+  if open is some(stretch) and not contacts.has(contact) {
+    latest_is_episode(next, min_gap, contact, stretch)
+  }
+}
