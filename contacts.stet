@@ -8,7 +8,7 @@ import ./src/frame { Frame }
 import ./src/problem { Problem }
 import ./src/space { BoxSize, Point }
 import ./src/topology { Role, Topology }
-import ./src/touching { Cutoffs }
+import ./src/touching { Contact, Cutoffs }
 
 pub data Settings {
   cutoffs: Cutoffs,
@@ -30,11 +30,17 @@ pub type Tracker {
   ledger: Ledger,
   phase: Phase = :between_frames,
 }
+  claim every method { @ledger.min_gap == old @ledger.min_gap }
+  claim every method except [push_slice] { identical(@ledger, old @ledger) }
 
 // Starts a run. `roles` has an item for each group, and `group_of_atom` has each atom's group, as
 // an index into `roles`.
 export fn Tracker.new(roles: [Role], group_of_atom: [Int], settings: Settings) -> Tracker
     fails Problem {
+  claim if succeeds {
+    result.ledger.min_gap == max(settings.grace_frames, 1) and result.ledger.frames == 0
+  }
+
   Settings { cutoffs, grace_frames } = settings
   if not space.is_length(cutoffs.direct) or not space.is_length(cutoffs.bridge) { fail :bad_cutoff }
   if grace_frames < 0 { fail :negative_grace }
@@ -49,6 +55,9 @@ export fn Tracker.new(roles: [Role], group_of_atom: [Int], settings: Settings) -
 
 // Opens the next frame, which has a box of its own, and returns its number. The first is 0.
 export fn Tracker.begin_frame(edit self, box: BoxSize) -> Int fails Problem {
+  claim succeeds == (old @phase is :between_frames and box.is_valid())
+  claim if fails { identical(self, old self) } else { @frame.missing == @frame.positions.size }
+
   @check_between_frames()
   if not box.is_valid() { fail :bad_box }
 
@@ -65,6 +74,26 @@ export fn Tracker.push_slice(
   first_atom: Int,
   positions: [Point],
 ) -> Progress fails Problem {
+  claim if fails { identical(self, old self) }
+
+  // A frame is counted just when its last atom arrives.
+  claim if succeeds {
+    @ledger.frames == old @ledger.frames + Int(not @frame.has_arrived.has(false))
+  }
+
+  claim if succeeds {
+    every episode in result.episodes {
+      episodes.is_episode(@ledger.history, @ledger.min_gap, episode)
+    }
+  }
+
+  claim if succeeds and @ledger.frames > old @ledger.frames {
+    every contact: Contact {
+      result.episodes.count(episode => episode.contact == contact)
+        == Int(episodes.has_just_ended(@ledger.history, @ledger.min_gap, contact))
+    }
+  }
+
   box = match @phase {
     :filling(size) if frame_number == @ledger.frames => size
     :filling(_) | :between_frames => fail :frame_not_open(frame_number)
@@ -88,13 +117,23 @@ export fn Tracker.discard_frame(edit self) {
 
 // Ends the run, and returns the episodes that this cuts off. The totals can still be read.
 export fn Tracker.finish(edit self) -> List<Episode> fails Problem {
+  claim succeeds == (old @phase is :between_frames)
+  claim if fails { identical(self, old self) }
+  claim if succeeds { result == @ledger.unfinished() and @phase is :finished }
+
   @check_between_frames()
   @phase = :finished
   @ledger.unfinished()
 }
 
 // Returns how many frames each contact has held in, of those completed so far.
-export fn Tracker.totals(self) -> List<Total> { @ledger.totals() }
+export fn Tracker.totals(self) -> List<Total> {
+  claim every total in result {
+    total.frames == episodes.frames_held(@ledger.history, total.contact)
+  }
+
+  @ledger.totals()
+}
 
 export fn Tracker.frames_completed(self) -> Int { @ledger.frames }
 

@@ -9,6 +9,8 @@ pub type Frame {
   pub readonly has_arrived: List<Bool>,
   pub readonly missing: Int,
 }
+  claim @has_arrived.size == @positions.size
+  claim @missing == @has_arrived.count(arrived => not arrived)
 
 pub fn Frame.new(atom_count: Size) -> Frame {
   Frame {
@@ -20,11 +22,28 @@ pub fn Frame.new(atom_count: Size) -> Frame {
 
 // Forgets every atom, and keeps the memory for the next frame.
 pub fn Frame.clear(edit self) {
+  claim @missing == @positions.size
+
   @has_arrived.fill(false)
   @missing = @has_arrived.size
 }
 
 pub fn Frame.add(edit self, first_atom: Int, slice: [Point]) fails Problem {
+  spec stop = first_atom + slice.size
+
+  claim succeeds
+    == (0 <= first_atom
+      and stop <= @positions.size
+      and not (old @has_arrived)[first_atom..stop].has(true)
+      and slice.all(point => point.is_finite()))
+  claim if fails { identical(self, old self) }
+  claim if succeeds {
+    identical(@positions, (old @positions)[..first_atom] + slice + (old @positions)[stop..])
+      and every atom, arrived in @has_arrived {
+        arrived == ((old @has_arrived)[atom] or first_atom <= atom < stop)
+      }
+  }
+
   if not 0 <= first_atom <= @positions.size - slice.size { fail :slice_out_of_range }
   end = first_atom + slice.size
   if @has_arrived[first_atom..end].find(true) is some(at) { fail :repeated_atom(first_atom + at) }
