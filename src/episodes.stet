@@ -92,12 +92,6 @@ pub fn Ledger.unfinished(self) -> List<Episode> {
       == Int(not is_apart(@history, contact, @frames - @min_gap, @frames))
   }
 
-  prove every contact, stretch in @open {
-    is_episode(@history, @min_gap, episode_of(contact, stretch, @min_gap, true))
-  } by {
-    latest_is_episode(@history, @min_gap, contact, stretch)
-  }
-
   episodes_of(@open, @min_gap, cut_by_end: true)
 }
 

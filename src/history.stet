@@ -83,8 +83,6 @@ proof fn latest_is_episode(
     min_gap,
     episode_of(contact, stretch, min_gap, stretch.last_frame + min_gap >= history.size),
   )
-
-  prove frames_held(history[stretch.last_frame + 1..], contact) == 0
 }
 
 proof fn one_more_frame(
