@@ -76,7 +76,8 @@ export fn Tracker.push_slice(
 ) -> Progress fails Problem {
   claim if fails { identical(self, old self) }
 
-  // A frame is counted just when its last atom arrives.
+  // A frame is counted just when its last atom arrives, and earlier ones stay as they were.
+  claim identical(@ledger.history[..old @ledger.frames], old @ledger.history)
   claim if succeeds {
     @ledger.frames == old @ledger.frames + Int(not @frame.has_arrived.has(false))
   }
@@ -87,6 +88,7 @@ export fn Tracker.push_slice(
     }
   }
 
+  claim if succeeds and @ledger.frames == old @ledger.frames { result.episodes.is_empty() }
   claim if succeeds and @ledger.frames > old @ledger.frames {
     every contact: Contact {
       result.episodes.count(episode => episode.contact == contact)
@@ -128,6 +130,7 @@ export fn Tracker.finish(edit self) -> List<Episode> fails Problem {
 
 // Returns how many frames each contact has held in, of those completed so far.
 export fn Tracker.totals(self) -> List<Total> {
+  claim result == @ledger.totals()
   claim every total in result {
     total.frames == episodes.frames_held(@ledger.history, total.contact)
   }
