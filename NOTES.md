@@ -13,7 +13,7 @@
 4. Every frame of contact is in exactly one episode, and is counted once in the totals.
 5. How a frame is sliced never changes the answer, and a frame with atoms missing is never counted.
 6. A call that's refused changes nothing, and doesn't bring the simulator down.
-7. Memory doesn't grow with the length of the run.
+7. Memory doesn't grow with the length of the run, apart from a total for each new pair that touches.
 
 ## Other rules
 - Only a ligand group and a protein group make a contact. Two ligands, or two parts of the protein, never do.
