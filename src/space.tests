@@ -17,6 +17,31 @@ test "an atom may have drifted many boxes away" {
   expect not box.is_within(at(1.0, 1.0, 1.0), at(-98.0, 203.0, 3003.0), 2.999)
 }
 
+type Coordinate = Int where -40 <= it <= 40
+type Side = Int where 1 <= it <= 12
+type Span { from: Coordinate, to: Coordinate, side: Side }
+
+// Tries the images one by one, in whole numbers, so it shares no formula with the library.
+fn Span.shortest(self) -> Int {
+  var shortest = Int.max_value()
+  for boxes in -80..=80 {
+    shortest = min(shortest, (@to + boxes * @side - @from).abs())
+  }
+
+  shortest
+}
+
+test "the distance is the shortest to any image" (x: Span, y: Span, z: Span) {
+  sides = BoxSize { x: F64(x.side), y: F64(y.side), z: F64(z.side) }
+  a = at(F64(x.from), F64(y.from), F64(z.from))
+  b = at(F64(x.to), F64(y.to), F64(z.to))
+  squared = [x, y, z].sum(span => span.shortest().pow(2))
+
+  for eighths in 1..=88 {
+    expect sides.is_within(a, b, F64(eighths) / 8.0) == (64 * squared <= eighths * eighths)
+  }
+}
+
 test is_length {
   4.5            => true
   4.5e-10        => true

@@ -38,11 +38,26 @@ test "a contact can be direct and bridged at once" {
 
 type Scene { box: BoxSize, group_of: List<Int>, positions: List<Point> }
 
+// Moves both coordinates into the box, and goes the shorter way round. The library rounds a
+// quotient instead, so the two wouldn't share a mistake.
+fn shorter_way(a: F64, b: F64, side: F64) -> F64 {
+  inside = (a.floor_mod(side) - b.floor_mod(side)).abs()
+  min(inside, side - inside)
+}
+
+fn Scene.distance(self, first_atom: Int, second_atom: Int) -> F64 {
+  (a, b) = (@positions[first_atom], @positions[second_atom])
+  x = shorter_way(a.x, b.x, @box.x)
+  y = shorter_way(a.y, b.y, @box.y)
+  z = shorter_way(a.z, b.z, @box.z)
+  x.hypot(y).hypot(z)
+}
+
 fn Scene.touch(self, first: Int, second: Int, cutoff: F64) -> Bool {
   for a, group in @group_of {
     if group != first { continue }
     for b, other in @group_of {
-      if other == second and @box.is_within(@positions[a], @positions[b], cutoff) { return true }
+      if other == second and @distance(a, b) <= cutoff { return true }
     }
   }
 

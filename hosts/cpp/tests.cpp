@@ -35,41 +35,57 @@ struct Report {
   std::map<Key, int64_t> totals;
 };
 
-// Atoms wander through a box that changes size. They keep to multiples of 0.1, so that many pairs
-// are a cutoff apart but for rounding.
-Run random_run(std::mt19937& random) {
-  auto tenths = [&](int low, int high) { return 0.1 * (low + int(random() % (high - low + 1))); };
-  Run run{{}, {}, {{0.7, 0.5}, int64_t(random() % 5)}, {}};
+// Atoms wander through a box that changes size. Every length is a multiple of 1 / `divisions`, so
+// that many pairs are a cutoff apart, either exactly or but for rounding.
+Run random_run(std::mt19937& random, double divisions) {
+  double step = 1 / divisions;
+  auto steps = [&](int low, int high) { return step * (low + int(random() % (high - low + 1))); };
+  Run run{{}, {}, {{7 / divisions, 5 / divisions}, int64_t(random() % 5)}, {}};
   for (int group = 0; group < 24; ++group) run.roles.push_back(Role(group % 4));
 
   std::vector<Point> positions;
   for (int atom = 0; atom < 72; ++atom) {
     run.group_of_atom.push_back(random() % run.roles.size());
-    positions.push_back({tenths(-90, 90), tenths(-90, 90), tenths(-90, 90)});
+    positions.push_back({steps(-90, 90), steps(-90, 90), steps(-90, 90)});
   }
 
-  BoxSize box{tenths(6, 60), tenths(6, 60), tenths(6, 60)};
+  BoxSize box{steps(6, 60), steps(6, 60), steps(6, 60)};
   for (int frame = 0; frame < 40; ++frame) {
-    for (Point& p : positions) p = {p.x + tenths(-2, 2), p.y + tenths(-2, 2), p.z + tenths(-2, 2)};
-    if (frame % 10 == 9) box.y += 0.1;
+    for (Point& p : positions) p = {p.x + steps(-2, 2), p.y + steps(-2, 2), p.z + steps(-2, 2)};
+    if (frame % 10 == 9) box.y += step;
     run.frames.push_back({box, positions});
   }
   return run;
 }
 
-double distance_squared(const BoxSize& box, const Point& a, const Point& b) {
-  auto nearest = [](double offset, double side) { return offset - side * std::rint(offset / side); };
+// Takes an offset along one side of the box, and returns the offset to the nearest image.
+using NearestImage = double (*)(double offset, double side);
+
+// This is the library's formula, so the two agree on a pair that only rounding decides.
+double nearest_by_formula(double offset, double side) {
+  return offset - side * std::rint(offset / side);
+}
+
+// This walks from image to image, so it wouldn't share a mistake in that formula.
+double nearest_by_search(double offset, double side) {
+  while (std::abs(offset - side) < std::abs(offset)) offset -= side;
+  while (std::abs(offset + side) < std::abs(offset)) offset += side;
+  return offset;
+}
+
+double distance_squared(const BoxSize& box, const Point& a, const Point& b, NearestImage nearest) {
   double x = nearest(a.x - b.x, box.x), y = nearest(a.y - b.y, box.y), z = nearest(a.z - b.z, box.z);
   return x * x + y * y + z * z;
 }
 
-std::vector<Key> reference_contacts(const Run& run, const Frame& frame) {
+std::vector<Key> reference_contacts(const Run& run, const Frame& frame, NearestImage nearest) {
   std::size_t groups = run.roles.size();
   std::vector<std::vector<double>> closest(groups, std::vector<double>(groups, INFINITY));
   for (std::size_t a = 0; a < frame.positions.size(); ++a) {
     for (std::size_t b = 0; b < frame.positions.size(); ++b) {
       double& best = closest[run.group_of_atom[a]][run.group_of_atom[b]];
-      best = std::min(best, distance_squared(frame.box, frame.positions[a], frame.positions[b]));
+      best = std::min(best,
+                      distance_squared(frame.box, frame.positions[a], frame.positions[b], nearest));
     }
   }
 
@@ -92,11 +108,13 @@ std::vector<Key> reference_contacts(const Run& run, const Frame& frame) {
   return found;
 }
 
-Report reference_report(const Run& run) {
+Report reference_report(const Run& run, NearestImage nearest) {
   int64_t frames = run.frames.size();
   std::map<Key, std::vector<int64_t>> history;
   for (int64_t frame = 0; frame < frames; ++frame) {
-    for (const Key& key : reference_contacts(run, run.frames[frame])) history[key].push_back(frame);
+    for (const Key& key : reference_contacts(run, run.frames[frame], nearest)) {
+      history[key].push_back(frame);
+    }
   }
 
   auto joins = [&](int64_t earlier, int64_t later) {
@@ -152,12 +170,12 @@ Report tracked_report(const Run& run, std::size_t slice_size, std::size_t thread
   return report;
 }
 
-void test_random_runs_match_the_reference() {
+void test_random_runs_match_the_reference(double divisions, NearestImage nearest) {
   std::map<Kind, int> episodes_by_kind;
   for (unsigned seed = 0; seed < 300; ++seed) {
     std::mt19937 random(seed);
-    Run run = random_run(random);
-    Report expected = reference_report(run);
+    Run run = random_run(random, divisions);
+    Report expected = reference_report(run, nearest);
     Report found = tracked_report(run, 1 + random() % 80, 1 + seed % 3);
     CHECK(found.episodes == expected.episodes);
     CHECK(found.totals == expected.totals);
@@ -213,7 +231,8 @@ void test_a_tracker_survives_refusals_and_a_move() {
 }  // namespace
 
 int main() {
-  test_random_runs_match_the_reference();
+  test_random_runs_match_the_reference(8, nearest_by_search);  // Eighths never round.
+  test_random_runs_match_the_reference(10, nearest_by_formula);
   test_bad_groups_are_refused();
   test_a_tracker_survives_refusals_and_a_move();
 }
