@@ -19,7 +19,16 @@ fn check_pairs(box: BoxSize, positions: [Point], few_count: Size, cutoff: F64) -
 }
 
 fn cube(side: F64) -> BoxSize { BoxSize { x: side, y: side, z: side } }
-fn along_x(xs: [F64]) -> List<Point> { xs.map(x => Point { x, y: 0.0, z: 0.0 }) }
+
+type Direction = x | y | z
+
+fn along(direction: Direction, places: [F64]) -> List<Point> {
+  places.map(place => match direction {
+    :x => Point { x: place, y: 0.0, z: 0.0 }
+    :y => Point { x: 0.0, y: place, z: 0.0 }
+    :z => Point { x: 0.0, y: 0.0, z: place }
+  })
+}
 
 test "random atoms match a direct check, in boxes from thinner than a cutoff up" (seed: u32) {
   var rng = random.new(seed)
@@ -46,25 +55,43 @@ test "neighbors are found across every face, edge and corner" {
   expect check_pairs(cube(10.0), positions, 1, 1.0) == 1
 }
 
+// Returns places that are a cutoff apart, and the floats on either side of each.
+fn around_borders(start: F64, cutoff: F64, layers: Int) -> List<F64> {
+  borders = List.filled_by(layers + 1, layer => start + cutoff * F64(layer))
+  borders + borders.map(x => x.nextafter(-1.0e99)) + borders.map(x => x.nextafter(1.0e99))
+}
+
 test "rounding loses no pair that's a cutoff apart, on the borders of cells" {
   cutoff = each(0.1, 0.35, 1.0)
   layers = each(1..12)
   side = cutoff * F64(layers)
-  drift = side * each(0.0, -1.0, 1.0e9)
-  borders = List.filled_by(layers + 1, layer => drift + cutoff * F64(layer))
-  xs = borders + borders.map(x => x.nextafter(-1.0e99)) + borders.map(x => x.nextafter(1.0e99))
-  check_pairs(cube(side), along_x(xs + xs), xs.size, cutoff)
+  places = around_borders(side * each(0.0, -1.0, 1.0e9), cutoff, layers)
+  check_pairs(cube(side), along(each(Direction.all), places + places), places.size, cutoff)
+}
+
+test "the margin allows for whichever atoms have drifted, in any direction" {
+  direction = each(Direction.all)
+  (few_boxes, many_boxes) = each((1.0e9, 0.0), (-1.0e9, 0.0), (0.0, 1.0e9), (0.0, -1.0e9))
+  cutoff = 0.35
+  for layers in 4..12 {
+    // The spare length covers rounding near the origin, but not far from it. With none to spare,
+    // even the smallest margin would cost a layer, and the thicker ones would hide a mistake.
+    side = cutoff * F64(layers) * (1.0 + 1.0e-10)
+    few = around_borders(side * few_boxes, cutoff, layers)
+    many = around_borders(side * many_boxes, cutoff, layers)
+    expect check_pairs(cube(side), along(direction, few + many), few.size, cutoff) > 0
+  }
 }
 
 test "a vast box needs no vast grid" {
-  expect check_pairs(cube(1.0e12), along_x([0.25, 1.0e12 - 0.25, 2.0]), 1, 1.0) == 1
+  expect check_pairs(cube(1.0e12), along(:x, [0.25, 1.0e12 - 0.25, 2.0]), 1, 1.0) == 1
 }
 
 test "atoms that have flown off hide nobody else's neighbors" {
   far = F64.max_value()
-  expect check_pairs(cube(0.5), along_x([0.01, far, 0.49, -far, far]), 2, 0.1) >= 2
+  expect check_pairs(cube(0.5), along(:x, [0.01, far, 0.49, -far, far]), 2, 0.1) >= 2
 }
 
 test "there are no pairs if either side is empty" {
-  expect check_pairs(cube(9.0), along_x([1.0, 1.0]), each(0, 2), 1.0) == 0
+  expect check_pairs(cube(9.0), along(:x, [1.0, 1.0]), each(0, 2), 1.0) == 0
 }
