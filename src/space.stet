@@ -23,6 +23,25 @@ pub fn BoxSize.is_within(self, a: Point, b: Point, cutoff: F64) -> Bool {
   x * x + y * y + z * z <= cutoff * cutoff
 }
 
-fn nearest_image(offset: F64, side: F64) -> F64 {
-  offset - side * (offset / side).round_half_even()
+fn nearest_image(offset: F64, side: F64) -> F64 { offset - side * (offset / side).round() }
+
+// Up to rounding, the answer is a whole number of sides from the offset, so it's an image. It's at
+// most half a side from 0, so no other image is nearer.
+pub proof fn image_is_the_nearest(offset: F64, side: F64) {
+  require 1e-15 <= side <= 1e15, offset.abs() <= 1e15
+
+  spec image = nearest_image(offset, side)
+  spec boxes = (offset / side).round()
+  spec rounding = 1e-14 * (offset.abs() + side)
+  claim (image + side * boxes - offset).abs() <= rounding by { cases offset >= 0.0 }
+  claim image.abs() <= side / 2.0 + rounding by {
+    cases offset >= 0.0
+    cases image >= 0.0
+  }
+
+  prove (offset / side * side - offset).abs() <= 1e-15 * (offset.abs() + side) by {
+    cases offset >= 0.0
+  }
+
+  prove if offset >= 0.0 { boxes >= 0.0 } else { boxes <= 0.0 }
 }

@@ -63,7 +63,7 @@ using NearestImage = double (*)(double offset, double side);
 
 // This is the library's formula, so the two agree on a pair that only rounding decides.
 double nearest_by_formula(double offset, double side) {
-  return offset - side * std::rint(offset / side);
+  return offset - side * std::round(offset / side);
 }
 
 // This walks from image to image, so it wouldn't share a mistake in that formula.
