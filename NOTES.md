@@ -23,3 +23,4 @@
 - The totals, and the episodes from each call, are sorted by ligand group, protein group and kind. A pair that has never touched has no total.
 - A slice is refused whole if it repeats an atom or has a coordinate that isn't finite, even for an ignored atom. An empty slice is accepted.
 - A cutoff or a box's side has to be between about 1e-154 and 1e154, so that its square fits in a double.
+- With a cutoff under 1e-15, or a box's side or a coordinate over 1e15, the answer is the same but slower, since the grid may measure every pair.

@@ -1,5 +1,7 @@
 // Finds the pairs of atoms that are close together, without measuring every pair.
 
+part rounding
+
 import ./space { BoxSize, Point }
 
 // Visits each pair of an atom in `few` and one in `many` that are within `cutoff`, once. Atoms are
@@ -83,20 +85,28 @@ fn cell_at(x: Layer, y: Layer, z: Layer) -> Int { (x * max_layers + y) * max_lay
 type Axis { inverse_side: F64, layers: LayerCount }
 
 fn Axis.new(side: F64, cutoff: F64, extent: F64) -> Axis {
+  // One layer is slow, but can't lose a pair.
+  if not is_in_range(side, cutoff, extent) { return Axis { inverse_side: 1.0 / side, layers: 1 } }
+
   // Layers are thicker than the cutoff by more than all the rounding in `layer_of` and in the
   // distance check. Otherwise two atoms that pass the check could land two layers apart.
-  margin = 16.0 * F64.epsilon() * (extent + side)
+  margin = 1e-13 * (extent + side)
   Axis {
     inverse_side: 1.0 / side,
     layers: (side / (cutoff + margin)).to_int_clamped(1, max_layers),
   }
 }
 
-fn Axis.layer_of(self, coordinate: F64) -> Layer {
-  turns = coordinate * @inverse_side
+// The proof about rounding covers these sizes, which allow any unit from meters to femtometers.
+fn is_in_range(side: F64, cutoff: F64, extent: F64) -> Bool {
+  1e-15 <= cutoff <= side <= 1e15 and extent <= 1e15
+}
 
+fn Axis.layer_of(self, coordinate: F64) -> Layer { layer_at(coordinate * @inverse_side, @layers) }
+
+fn layer_at(turns: F64, layers: LayerCount) -> Layer {
   // Just below a face the fraction can round up to 1, which still belongs to the last layer.
-  ((turns - turns.floor()) * F64(@layers)).to_int_clamped(0, @layers - 1)
+  ((turns - turns.floor()) * F64(layers)).to_int_clamped(0, layers - 1)
 }
 
 // With fewer than three layers, the one before is also the one after, and is only listed once.

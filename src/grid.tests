@@ -83,6 +83,13 @@ test "the margin allows for whichever atoms have drifted, in any direction" {
   }
 }
 
+test "any unit gives the same pairs, and a real one gets thin layers" {
+  (unit, layers) = each((1.0e-100, 1), (1.0e-10, 10), (1.0, 10), (1.0e5, 10), (1.0e100, 1))
+  positions = along(:x, [0.25, 1.0, 1.5, 10.0].map(x => x * unit))
+  expect check_pairs(cube(10.5 * unit), positions, 1, unit) == 2
+  expect Axis.new(10.5 * unit, unit, 1000.0 * unit).layers == layers
+}
+
 test "a vast box needs no vast grid" {
   expect check_pairs(cube(1.0e12), along(:x, [0.25, 1.0e12 - 0.25, 2.0]), 1, 1.0) == 1
 }

@@ -23,7 +23,7 @@ pub fn BoxSize.is_within(self, a: Point, b: Point, cutoff: F64) -> Bool {
   x * x + y * y + z * z <= cutoff * cutoff
 }
 
-fn nearest_image(offset: F64, side: F64) -> F64 { offset - side * (offset / side).round() }
+pub fn nearest_image(offset: F64, side: F64) -> F64 { offset - side * (offset / side).round() }
 
 // Up to rounding, the answer is a whole number of sides from the offset, so it's an image. It's at
 // most half a side from 0, so no other image is nearer.
