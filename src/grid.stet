@@ -4,43 +4,107 @@ part rounding
 
 import ./space { BoxSize, Point }
 
-// Visits each pair of an atom in `few` and one in `many` that are within `cutoff`, once. Atoms are
-// indexes into `positions`.
+// The direct distance check of two atoms, which are indexes into `positions`.
+pub spec fn are_close(box: BoxSize, positions: [Point], a: Int, b: Int, cutoff: F64) -> Bool {
+  opaque
+  0 <= a < positions.size
+    and 0 <= b < positions.size
+    and box.is_within(positions[a], positions[b], cutoff)
+}
+
+// Returns the groups of each pair of an atom in `few` and one in `many` that are within `cutoff`.
 //
 // A ligand is tiny beside the protein and the water. So each of the few is listed in its own cell
 // and in all those around it, and each of the many then costs one lookup, which mostly finds
 // nothing. Empty cells aren't stored, so the size of the box costs nothing.
-pub fn each_close_pair(
+pub fn close_groups(
   box: BoxSize,
   positions: [Point],
+  group_of: [Int],
   few: [Size],
   many: [Size],
   cutoff: F64,
-  visit: fn(Size, Size),
-) {
-  require box.is_valid(), space.is_length(cutoff)
+) -> Set<(Int, Int)> {
+  require box.is_valid(), space.is_length(cutoff), group_of.size == positions.size
 
-  if few.is_empty() { return }
-  grid = Grid.new(box, cutoff, max(extent(positions, few), extent(positions, many)))
-
-  var candidates = Map<Int, List<Size>>()
-  for atom in few {
-    grid.each_cell_around(positions[atom], cell => candidates.get_or_insert(cell, []).push(atom))
-  }
-
-  for other in many {
-    position = positions[other]
-    nearby = candidates.get(grid.cell_of(position)) else continue
-    for atom in nearby {
-      if box.is_within(positions[atom], position, cutoff) { visit(atom, other) }
+  // The grid finds just what a direct check of every pair would.
+  claim every pair: (Int, Int) {
+    result.has(pair) == any b in many {
+      any a in few { is_link(box, positions, group_of, cutoff, a, b, pair) }
     }
   }
+
+  if few.is_empty() { return Set() }
+  largest = max(extent(positions, few), extent(positions, many))
+  grid = Grid.new(box, cutoff, largest)
+  candidates = grid.atoms_around_cells(positions, few)
+
+  var pairs = Set<(Int, Int)>()
+  for done, other in many {
+    invariant every pair: (Int, Int) {
+      pairs.has(pair) == any b in many[..done] {
+        any a in few { is_link(box, positions, group_of, cutoff, a, b, pair) }
+      }
+    }
+
+    position = positions[other]
+    cell = grid.cell_of(position)
+    prove every atom in few {
+      if are_close(box, positions, atom, other, cutoff) { is_listed(candidates, cell, atom) }
+    } by {
+      close_cells_touch(box, cutoff, largest, positions[atom], position)
+    }
+
+    nearby = candidates.get(cell) else continue
+    spec before = pairs
+    for tried, atom in nearby {
+      invariant every pair: (Int, Int) {
+        pairs.has(pair)
+          == (before.has(pair) or any a in nearby[..tried] {
+            is_link(box, positions, group_of, cutoff, a, other, pair)
+          })
+      }
+
+      if box.is_within(positions[atom], position, cutoff) {
+        pairs.add((group_of[atom], group_of[other]))
+      }
+    }
+  }
+
+  pairs
+}
+
+// Atoms `a` and `b` are close, and are in this pair of groups.
+pub spec fn is_link(
+  box: BoxSize,
+  positions: [Point],
+  group_of: [Int],
+  cutoff: F64,
+  a: Size,
+  b: Size,
+  pair: (Int, Int),
+) -> Bool {
+  group_of.get(a) == pair.0
+    and group_of.get(b) == pair.1
+    and are_close(box, positions, a, b, cutoff)
+}
+
+spec fn is_bounded(point: Point, limit: F64) -> Bool {
+  not (point.x.abs() > limit or point.y.abs() > limit or point.z.abs() > limit)
 }
 
 // The largest magnitude of any coordinate of these atoms.
 fn extent(positions: [Point], atoms: [Size]) -> F64 {
+  claim every atom in atoms {
+    atom < positions.size and is_bounded(positions[atom], result)
+  }
+
   var largest = 0.0
-  for atom in atoms {
+  for at, atom in atoms {
+    invariant every done in atoms[..at] {
+      done < positions.size and is_bounded(positions[done], largest)
+    }
+
     point = positions[atom]
     largest = max(largest, max(point.x.abs(), max(point.y.abs(), point.z.abs())))
   }
@@ -62,13 +126,85 @@ fn Grid.cell_of(self, point: Point) -> Int {
   cell_at(@x.layer_of(point.x), @y.layer_of(point.y), @z.layer_of(point.z))
 }
 
-// Visits the point's cell and those that touch it, once each.
-fn Grid.each_cell_around(self, point: Point, visit: fn(Int)) {
-  ys = @y.layers_around(point.y)
-  zs = @z.layers_around(point.z)
-  for x in @x.layers_around(point.x) {
-    for y in ys {
-      for z in zs { visit(cell_at(x, y, z)) }
+// The cell is the point's own, or touches it.
+spec fn Grid.is_around(self, point: Point, cell: Int) -> Bool {
+  opaque
+  is_in_block(cell, @x.layers_around(point.x), @y.layers_around(point.y), @z.layers_around(point.z))
+}
+
+spec fn is_listed(cells: Map<Int, List<Size>>, cell: Int, atom: Size) -> Bool {
+  cells.get(cell) is some(atoms) and atoms.has(atom)
+}
+
+// Lists each atom in its own cell and in those that touch it.
+fn Grid.atoms_around_cells(self, positions: [Point], atoms: [Size]) -> Map<Int, List<Size>> {
+  proved require every atom in atoms { atom < positions.size }
+  claim every cell: Int {
+    every atom: Size {
+      is_listed(result, cell, atom) == (atoms.has(atom) and @is_around(positions[atom], cell))
+    }
+  }
+
+  var cells = Map<Int, List<Size>>()
+  for done, atom in atoms {
+    invariant every cell: Int {
+      every other: Size {
+        is_listed(cells, cell, other)
+          == (atoms[..done].has(other) and @is_around(positions[other], cell))
+      }
+    }
+
+    list_in_cells(edit cells, atom, @cells_around(positions[atom]))
+  }
+
+  cells
+}
+
+fn list_in_cells(edit cells: Map<Int, List<Size>>, atom: Size, chosen: [Int]) {
+  claim every cell: Int {
+    every other: Size {
+      is_listed(cells, cell, other)
+        == (is_listed(old cells, cell, other) or (other == atom and chosen.has(cell)))
+    }
+  }
+
+  for cell in chosen { cells.get_or_insert(cell, []).push(atom) }
+}
+
+// Returns the point's cell and those that touch it, once each.
+fn Grid.cells_around(self, point: Point) -> List<Int> {
+  claim every cell: Int { result.has(cell) == @is_around(point, cell) }
+
+  (xs, ys, zs) = (@x.layers_around(point.x), @y.layers_around(point.y), @z.layers_around(point.z))
+  var cells = List<Int>()
+  cells.reserve(xs.size * ys.size * zs.size)
+  for xs_done, x in xs {
+    invariant every cell: Int { cells.has(cell) == is_in_block(cell, xs[..xs_done], ys, zs) }
+
+    spec before = cells
+    for ys_done, y in ys {
+      invariant every cell: Int {
+        cells.has(cell) == (before.has(cell) or is_in_block(cell, [x], ys[..ys_done], zs))
+      }
+
+      spec before_row = cells
+      for zs_done, z in zs {
+        invariant every cell: Int {
+          cells.has(cell) == (before_row.has(cell) or is_in_block(cell, [x], [y], zs[..zs_done]))
+        }
+
+        cells.push(cell_at(x, y, z))
+      }
+    }
+  }
+
+  cells
+}
+
+spec fn is_in_block(cell: Int, xs: [Layer], ys: [Layer], zs: [Layer]) -> Bool {
+  any x in xs {
+    any y in ys {
+      any z in zs { cell == cell_at(x, y, z) }
     }
   }
 }
@@ -111,6 +247,10 @@ fn layer_at(turns: F64, layers: LayerCount) -> Layer {
 
 // With fewer than three layers, the one before is also the one after, and is only listed once.
 fn Axis.layers_around(self, coordinate: F64) -> List<Layer> {
+  claim every layer: Layer {
+    result.has(layer) == (layer < @layers and layers_touch(@layer_of(coordinate), layer, @layers))
+  }
+
   before = @layer_of(coordinate) - 1
   List.filled_by(min(3, @layers), step => Layer((before + step).floor_mod(@layers)))
 }

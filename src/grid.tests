@@ -6,15 +6,17 @@ fn check_pairs(box: BoxSize, positions: [Point], few_count: Size, cutoff: F64) -
   few = List.filled_by(few_count, atom => Size(atom))
   many = List.filled_by(positions.size - few_count, atom => Size(few_count + atom))
 
-  var found = List<(Size, Size)>(), expected = List<(Size, Size)>()
-  each_close_pair(box, positions, few, many, cutoff, (a, b) => found.push((a, b)))
+  // Each atom is a group of its own, so that no pair can hide behind another.
+  group_of = List.filled_by(positions.size, atom => atom)
+  found = close_groups(box, positions, group_of, few, many, cutoff)
+  var expected = Set<(Int, Int)>()
   for a in few {
     for b in many {
-      if box.is_within(positions[a], positions[b], cutoff) { expected.push((a, b)) }
+      if box.is_within(positions[a], positions[b], cutoff) { expected.add((a, b)) }
     }
   }
 
-  expect found.sorted() == expected
+  expect found == expected
   found.size
 }
 
@@ -88,6 +90,12 @@ test "any unit gives the same pairs, and a real one gets thin layers" {
   positions = along(:x, [0.25, 1.0, 1.5, 10.0].map(x => x * unit))
   expect check_pairs(cube(10.5 * unit), positions, 1, unit) == 2
   expect Axis.new(10.5 * unit, unit, 1000.0 * unit).layers == layers
+}
+
+test "a cell is listed once, even where a box is too thin for three layers" {
+  grid = Grid.new(BoxSize { x: 1.5, y: 2.5, z: 9.5 }, 1.0, 0.0)
+  cells = grid.cells_around(Point { x: 0.0, y: 0.0, z: 0.0 })
+  expect cells.size == 6 and Set.of(cells).size == 6
 }
 
 test "a vast box needs no vast grid" {

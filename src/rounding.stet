@@ -10,7 +10,29 @@ spec fn layers_touch(a: Int, b: Int, layers: Int) -> Bool {
   -1 <= a - b <= 1 or a - b == layers - 1 or b - a == layers - 1
 }
 
-pub proof fn close_layers_touch(side: F64, cutoff: F64, extent: F64, a: F64, b: F64) {
+proof fn close_cells_touch(box: BoxSize, cutoff: F64, extent: F64, a: Point, b: Point) {
+  require is_bounded(a, extent), is_bounded(b, extent), box.is_within(a, b, cutoff)
+
+  spec grid = Grid.new(box, cutoff, extent)
+  claim grid.is_around(a, grid.cell_of(b))
+
+  each_square_is_bounded(
+    space.nearest_image(a.x - b.x, box.x),
+    space.nearest_image(a.y - b.y, box.y),
+    space.nearest_image(a.z - b.z, box.z),
+    cutoff * cutoff,
+  )
+  close_layers_touch(box.x, cutoff, extent, a.x, b.x)
+  close_layers_touch(box.y, cutoff, extent, a.y, b.y)
+  close_layers_touch(box.z, cutoff, extent, a.z, b.z)
+}
+
+proof fn each_square_is_bounded(x: F64, y: F64, z: F64, limit: F64) {
+  require x * x + y * y + z * z <= limit
+  claim x * x <= limit and y * y <= limit and z * z <= limit
+}
+
+proof fn close_layers_touch(side: F64, cutoff: F64, extent: F64, a: F64, b: F64) {
   spec image = space.nearest_image(a - b, side)
   spec axis = Axis.new(side, cutoff, extent)
 

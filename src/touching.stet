@@ -27,23 +27,24 @@ pub fn find_contacts(
 ) -> Set<Contact> {
   Topology { group_of, ligand_atoms, protein_atoms, water_atoms } = topology
   var contacts = Set<Contact>()
-  grid.each_close_pair(box, positions, ligand_atoms, protein_atoms, cutoffs.direct, (a, b) => {
-    add_contact(edit contacts, Contact { ligand: group_of[a], protein: group_of[b], kind: :direct })
-  })
+  direct = grid.close_groups(box, positions, group_of, ligand_atoms, protein_atoms, cutoffs.direct)
+  for (ligand, protein) in direct {
+    add_contact(edit contacts, Contact { ligand, protein, kind: :direct })
+  }
 
   // Only the few waters that touch a ligand can be bridges, so only they're tried on the protein.
+  inner = grid.close_groups(box, positions, group_of, ligand_atoms, water_atoms, cutoffs.bridge)
   var ligands_by_water = Map<Int, Set<Int>>()
-  grid.each_close_pair(box, positions, ligand_atoms, water_atoms, cutoffs.bridge, (a, b) => {
-    ligands_by_water.get_or_insert(group_of[b], Set()).add(group_of[a])
-  })
+  for (ligand, water) in inner { ligands_by_water.get_or_insert(water, Set()).add(ligand) }
 
   var shell_atoms = List<Size>()
   for water, _ in ligands_by_water { shell_atoms.extend(topology.atoms_of_water(water)) }
-  grid.each_close_pair(box, positions, shell_atoms, protein_atoms, cutoffs.bridge, (a, b) => {
-    for ligand in ligands_by_water[group_of[a]] {
-      add_contact(edit contacts, Contact { ligand, protein: group_of[b], kind: :bridged })
+  outer = grid.close_groups(box, positions, group_of, shell_atoms, protein_atoms, cutoffs.bridge)
+  for (water, protein) in outer {
+    for ligand in ligands_by_water[water] {
+      add_contact(edit contacts, Contact { ligand, protein, kind: :bridged })
     }
-  })
+  }
 
   contacts
 }
