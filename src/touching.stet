@@ -25,7 +25,7 @@ pub fn find_contacts(
   box: BoxSize,
   positions: [Point],
 ) -> Set<Contact> {
-  Topology { group_of, ligand_atoms, protein_atoms, water_atoms } = topology
+  Topology { group_of, ligand_atoms, protein_atoms, water_atoms, roles: _ } = topology
   var contacts = Set<Contact>()
   direct = grid.close_groups(box, positions, group_of, ligand_atoms, protein_atoms, cutoffs.direct)
   for (ligand, protein) in direct {
