@@ -1,5 +1,4 @@
 import random
-import ./topology { Role }
 
 const cutoffs = Cutoffs { direct: 1.5, bridge: 1.0 }
 
