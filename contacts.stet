@@ -88,6 +88,10 @@ export fn Tracker.push_slice(
     }
   }
 
+  claim if succeeds {
+    episodes.is_in_order(result.episodes.map(episode => episode.contact))
+  }
+
   claim if succeeds and @ledger.frames == old @ledger.frames { result.episodes.is_empty() }
   claim if succeeds and @ledger.frames > old @ledger.frames {
     every contact: Contact {
@@ -130,10 +134,7 @@ export fn Tracker.finish(edit self) -> List<Episode> fails Problem {
 
 // Returns how many frames each contact has held in, of those completed so far.
 export fn Tracker.totals(self) -> List<Total> {
-  claim result == @ledger.totals()
-  claim every total in result {
-    total.frames == episodes.frames_held(@ledger.history, total.contact)
-  }
+  claim episodes.are_totals(@ledger.history, result)
 
   @ledger.totals()
 }

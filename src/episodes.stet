@@ -37,6 +37,7 @@ pub type Ledger {
   claim every contact: Contact {
     (@counts.get(contact) else 0) == frames_held(@history, contact)
   }
+  claim every contact: Contact { @counts.get(contact) != 0 }
   claim every contact: Contact { is_tracked(@history, @min_gap, contact, @open.get(contact)) }
 
 pub fn Ledger.new(grace_frames: Int) -> Ledger {
@@ -59,6 +60,8 @@ pub fn Ledger.record(edit self, contacts: Set<Contact>) -> List<Episode> {
     result.count(episode => episode.contact == contact)
       == Int(has_just_ended(@history, @min_gap, contact))
   }
+
+  claim is_in_order(result.map(episode => episode.contact))
 
   spec before = self
   (frame, min_gap) = (@frames, @min_gap)
@@ -92,14 +95,13 @@ pub fn Ledger.unfinished(self) -> List<Episode> {
       == Int(not is_apart(@history, contact, @frames - @min_gap, @frames))
   }
 
+  claim is_in_order(result.map(episode => episode.contact))
+
   episodes_of(@open, @min_gap, cut_by_end: true)
 }
 
 pub fn Ledger.totals(self) -> List<Total> {
-  claim every total in result { total.frames == frames_held(@history, total.contact) }
-  claim every contact: Contact {
-    frames_held(@history, contact) == 0 or any total in result { total.contact == contact }
-  }
+  claim are_totals(@history, result)
 
   @counts.map((contact, frames) => Total { contact, frames }).sorted_by(it => order(it.contact))
 }
@@ -124,6 +126,7 @@ fn extend_all(edit open: Map<Contact, Stretch>, contacts: Set<Contact>, frame: I
 fn count_all(edit counts: Map<Contact, Int>, contacts: Set<Contact>) {
   claim every contact: Contact {
     (counts.get(contact) else 0) == ((old counts).get(contact) else 0) + Int(contacts.has(contact))
+      and counts.has(contact) == ((old counts).has(contact) or contacts.has(contact))
   }
 
   for contact in contacts { counts.get_or_insert(contact, 0) += 1 }
@@ -153,6 +156,8 @@ fn episodes_of(stretches: Map<Contact, Stretch>, min_gap: Int, cut_by_end: Bool)
   claim every contact: Contact {
     result.count(episode => episode.contact == contact) == Int(stretches.has(contact))
   }
+
+  claim is_in_order(result.map(episode => episode.contact))
 
   var episodes =
     stretches.map((contact, stretch) => episode_of(contact, stretch, min_gap, cut_by_end))

@@ -37,6 +37,23 @@ test "an episode is emitted as soon as the grace period has passed" {
   expect ledger.open.is_empty()
 }
 
+test "episodes and totals are sorted by ligand, then by protein, then by kind" {
+  in_order = [
+    Contact { ligand: 0, protein: 2, kind: :either },
+    Contact { ligand: 0, protein: 10, kind: :direct },
+    Contact { ligand: 0, protein: 10, kind: :bridged },
+    Contact { ligand: 0, protein: 10, kind: :either },
+    Contact { ligand: 3, protein: 1, kind: :bridged },
+    Contact { ligand: 3, protein: 2, kind: :direct },
+  ]
+
+  var ledger = Ledger.new(1)
+  expect ledger.record(Set.of(in_order.reversed())) == []
+  expect ledger.unfinished().map(episode => episode.contact) == in_order
+  expect ledger.record(Set()).map(episode => episode.contact) == in_order
+  expect ledger.totals() == in_order.map(contact => Total { contact, frames: 1 })
+}
+
 // The model has all the frames in which a contact held, and cuts them at each long separation.
 fn model_episodes(contact: Contact, held: [Int], frames: Int, grace: Int) -> List<Episode> {
   var pieces = List<List<Int>>()

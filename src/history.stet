@@ -1,4 +1,4 @@
-// Says what an episode is, in terms of the whole history of a run. Only the claims use this.
+// Says what episodes and totals are, in terms of a run's whole history. Only the claims use this.
 
 part of episodes
 
@@ -8,6 +8,30 @@ spec fn holds(history: [Set<Contact>], contact: Contact, frame: Int) -> Bool {
 
 pub spec fn frames_held(history: [Set<Contact>], contact: Contact) -> Int {
   history.count(contacts => contacts.has(contact))
+}
+
+// There's one total for each contact that has held, and none for any other.
+pub spec fn are_totals(history: [Set<Contact>], totals: [Total]) -> Bool {
+  is_in_order(totals.map(total => total.contact))
+    and (every total in totals {
+      0 < total.frames and total.frames == frames_held(history, total.contact)
+    })
+    and every contact: Contact {
+      frames_held(history, contact) == 0 or any total in totals { total.contact == contact }
+    }
+}
+
+// The contacts are sorted by ligand, protein and kind, and none is listed twice.
+pub spec fn is_in_order(contacts: [Contact]) -> Bool {
+  every j in 0..contacts.size {
+    every i in 0..j { comes_before(contacts[i], contacts[j]) }
+  }
+}
+
+spec fn comes_before(a: Contact, b: Contact) -> Bool {
+  if a.ligand != b.ligand { return a.ligand < b.ligand }
+  if a.protein != b.protein { return a.protein < b.protein }
+  a.kind != b.kind and (a.kind is :direct or b.kind is :either)
 }
 
 spec fn is_apart(history: [Set<Contact>], contact: Contact, start: Int, end: Int) -> Bool {
