@@ -30,13 +30,29 @@ pub type Tracker {
   ledger: Ledger,
   phase: Phase = :between_frames,
 }
+  claim @frame.positions.size == @topology.group_of.size
   claim every method { @ledger.min_gap == old @ledger.min_gap }
+  claim every method {
+    identical(@topology, old @topology) and identical(@cutoffs, old @cutoffs)
+  }
   claim every method except [push_slice] { identical(@ledger, old @ledger) }
 
 // Starts a run. `roles` has an item for each group, and `group_of_atom` has each atom's group, as
 // an index into `roles`.
 export fn Tracker.new(roles: [Role], group_of_atom: [Int], settings: Settings) -> Tracker
     fails Problem {
+  claim succeeds
+    == (space.is_length(settings.cutoffs.direct)
+      and space.is_length(settings.cutoffs.bridge)
+      and settings.grace_frames >= 0
+      and every group in group_of_atom { 0 <= group < roles.size })
+  claim if succeeds {
+    result.topology.roles == roles
+      and result.topology.group_of == group_of_atom
+      and identical(result.cutoffs, settings.cutoffs)
+      and result.phase is :between_frames
+  }
+
   claim if succeeds {
     result.ledger.min_gap == max(settings.grace_frames, 1) and result.ledger.frames == 0
   }
@@ -57,6 +73,9 @@ export fn Tracker.new(roles: [Role], group_of_atom: [Int], settings: Settings) -
 export fn Tracker.begin_frame(edit self, box: BoxSize) -> Int fails Problem {
   claim succeeds == (old @phase is :between_frames and box.is_valid())
   claim if fails { identical(self, old self) } else { @frame.missing == @frame.positions.size }
+  claim if succeeds {
+    result == @ledger.history.size and identical(@phase, Phase.filling(box))
+  }
 
   @check_between_frames()
   if not box.is_valid() { fail :bad_box }
@@ -74,7 +93,48 @@ export fn Tracker.push_slice(
   first_atom: Int,
   positions: [Point],
 ) -> Progress fails Problem {
+  spec stop = first_atom + positions.size
+
+  claim succeeds
+    == (old @phase is :filling(_)
+      and frame_number == old @ledger.frames
+      and 0 <= first_atom
+      and stop <= @topology.group_of.size
+      and not (old @frame.has_arrived)[first_atom..stop].has(true)
+      and every point in positions {
+        point.x.is_finite() and point.y.is_finite() and point.z.is_finite()
+      })
+
   claim if fails { identical(self, old self) }
+
+  // The slice's atoms arrive with these positions, and the others are left alone.
+  claim if succeeds {
+    identical(
+      @frame.positions,
+      (old @frame.positions)[..first_atom] + positions + (old @frame.positions)[stop..],
+    )
+      and every atom, arrived in @frame.has_arrived {
+        arrived == ((old @frame.has_arrived)[atom] or first_atom <= atom < stop)
+      }
+  }
+
+  // The frame stays open, in the same box, for as long as atoms are missing.
+  claim if succeeds {
+    result.missing_atoms == @frame.has_arrived.count(arrived => not arrived)
+      and if result.missing_atoms > 0 {
+        identical(@phase, old @phase)
+      } else {
+        @phase is :between_frames
+      }
+  }
+
+  // What's recorded is the contacts of those positions, in that box and with the run's cutoffs.
+  claim if succeeds and result.missing_atoms == 0 and old @phase is :filling(size) {
+    every contact: Contact {
+      @ledger.history[frame_number].has(contact)
+        == touching.snapshot(@topology, @cutoffs, size, @frame.positions).has(contact)
+    }
+  }
 
   // A frame is counted just when its last atom arrives, and earlier ones stay as they were.
   claim identical(@ledger.history[..old @ledger.frames], old @ledger.history)
@@ -118,6 +178,8 @@ export fn Tracker.push_slice(
 
 // Drops the open frame, if there is one, as if it had never been begun.
 export fn Tracker.discard_frame(edit self) {
+  claim if old @phase is :finished { @phase is :finished } else { @phase is :between_frames }
+
   if @phase is :filling(_) { @phase = :between_frames }
 }
 
@@ -139,7 +201,11 @@ export fn Tracker.totals(self) -> List<Total> {
   @ledger.totals()
 }
 
-export fn Tracker.frames_completed(self) -> Int { @ledger.frames }
+export fn Tracker.frames_completed(self) -> Int {
+  claim result == @ledger.history.size
+
+  @ledger.frames
+}
 
 // Says what a problem is, in English.
 export fn describe(refusal: Problem) -> Text { "{refusal}" }

@@ -62,6 +62,23 @@ test "a frame with atoms missing isn't counted, and has to be completed or disca
   expect spans(tracker.finish()) == [(:bridged, 0, 0), (:either, 0, 0)]
 }
 
+test "a discarded frame leaves behind neither its atoms nor its box, and its number is used again" {
+  var tracker = three_atoms()
+  _ = tracker.play([apart])
+  expect tracker.begin_frame(BoxSize { ..box, x: 50.0 }) == 1
+  expect tracker.push_slice(1, 0, apart[..2]).missing_atoms == 1
+  tracker.discard_frame()
+  expect tracker.push_slice(1, 2, apart[2..]) fails :frame_not_open(1)
+
+  expect tracker.begin_frame(box) == 1
+  expect tracker.push_slice(1, 3, []).missing_atoms == 3
+  expect tracker.push_slice(1, 2, direct[2..]).missing_atoms == 2
+  expect tracker.push_slice(1, 0, direct[..2]).missing_atoms == 0
+  tracker.discard_frame()
+  expect tracker.frames_completed() == 2
+  expect spans(tracker.finish()) == [(:direct, 1, 1), (:either, 1, 1)]
+}
+
 test "a slice has to be for the open frame" {
   var tracker = three_atoms()
   expect tracker.push_slice(0, 0, direct) fails :frame_not_open(0)

@@ -12,6 +12,11 @@ pub fn BoxSize.is_valid(self) -> Bool { is_length(@x) and is_length(@y) and is_l
 
 // Distances are compared by their squares, so a length's square mustn't overflow or vanish.
 pub fn is_length(length: F64) -> Bool {
+  // The real limits are beyond the numbers that the prover follows, so they're tested.
+  claim if 1e-15 <= length <= 1e15 { result }
+  claim if result { length > 0.0 and length.is_finite() }
+
+  prove if 1e-15 <= length <= 1e15 { 1e-31 <= length * length <= 1e31 }
   length > 0.0 and F64.smallest_normal() <= length * length <= F64.max_value()
 }
 

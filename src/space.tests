@@ -45,6 +45,10 @@ test "the distance is the shortest to any image" (x: Span, y: Span, z: Span) {
 test is_length {
   4.5            => true
   4.5e-10        => true
+  1.5e-154       => true
+  1.3e154        => true
+  1.4e-154       => false
+  1.4e154        => false
   0.0            => false
   -1.0           => false
   1.0e-200       => false
