@@ -3,6 +3,8 @@
 // The exports take plain numbers and refuse bad ones with a Problem, since a broken `where` or
 // `require` would abort the simulator.
 
+must only panic explicitly
+
 import ./src/episodes { Episode, Ledger, Total }
 import ./src/frame { Frame }
 import ./src/problem { Problem }
@@ -31,6 +33,8 @@ pub type Tracker {
   phase: Phase = :between_frames,
 }
   claim @frame.positions.size == @topology.group_of.size
+  claim @cutoffs.are_valid()
+  claim if @phase is :filling(box) { box.is_valid() }
   claim every method { @ledger.min_gap == old @ledger.min_gap }
   claim every method {
     identical(@topology, old @topology) and identical(@cutoffs, old @cutoffs)
@@ -58,7 +62,7 @@ export fn Tracker.new(roles: [Role], group_of_atom: [Int], settings: Settings) -
   }
 
   Settings { cutoffs, grace_frames } = settings
-  if not space.is_length(cutoffs.direct) or not space.is_length(cutoffs.bridge) { fail :bad_cutoff }
+  if not cutoffs.are_valid() { fail :bad_cutoff }
   if grace_frames < 0 { fail :negative_grace }
 
   Tracker {

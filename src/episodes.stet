@@ -107,8 +107,10 @@ pub fn Ledger.totals(self) -> List<Total> {
 }
 
 fn extended(before: Stretch?, frame: Int) -> Stretch {
-  stretch = before else return Stretch { first_frame: frame, last_frame: frame, contact_frames: 1 }
-  Stretch { ..stretch, last_frame: frame, contact_frames: stretch.contact_frames + 1 }
+  var stretch = before else Stretch { first_frame: frame, last_frame: frame, contact_frames: 0 }
+  stretch.last_frame = frame
+  stretch.contact_frames += 1
+  stretch
 }
 
 fn extend_all(edit open: Map<Contact, Stretch>, contacts: Set<Contact>, frame: Int) {

@@ -26,6 +26,8 @@ pub fn close_groups(
   cutoff: F64,
 ) -> Set<(Int, Int)> {
   require box.is_valid(), space.is_length(cutoff), group_of.size == positions.size
+  proved require every atom in few { atom < positions.size }
+  proved require every atom in many { atom < positions.size }
 
   // The grid finds just what a direct check of every pair would.
   claim every pair: (Int, Int) {
@@ -95,15 +97,12 @@ spec fn is_bounded(point: Point, limit: F64) -> Bool {
 
 // The largest magnitude of any coordinate of these atoms.
 fn extent(positions: [Point], atoms: [Size]) -> F64 {
-  claim every atom in atoms {
-    atom < positions.size and is_bounded(positions[atom], result)
-  }
+  proved require every atom in atoms { atom < positions.size }
+  claim every atom in atoms { is_bounded(positions[atom], result) }
 
   var largest = 0.0
   for at, atom in atoms {
-    invariant every done in atoms[..at] {
-      done < positions.size and is_bounded(positions[done], largest)
-    }
+    invariant every done in atoms[..at] { is_bounded(positions[done], largest) }
 
     point = positions[atom]
     largest = max(largest, max(point.x.abs(), max(point.y.abs(), point.z.abs())))

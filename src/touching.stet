@@ -19,6 +19,8 @@ pub data Contact { ligand: Int, protein: Int, kind: Kind }
 // The greatest distances at which atoms touch, in the same unit as their positions.
 pub data Cutoffs { direct: F64, bridge: F64 }
 
+pub fn Cutoffs.are_valid(self) -> Bool { space.is_length(@direct) and space.is_length(@bridge) }
+
 // All that the caller has said about one frame. The claims use it to say what a contact is.
 pub spec data Snapshot {
   roles: List<Role>,
@@ -73,6 +75,8 @@ pub fn find_contacts(
   box: BoxSize,
   positions: [Point],
 ) -> Set<Contact> {
+  proved require cutoffs.are_valid(), box.is_valid(), positions.size == topology.group_of.size
+
   spec frame = snapshot(topology, cutoffs, box, positions)
   claim every contact: Contact { result.has(contact) == frame.has(contact) }
 
@@ -168,6 +172,7 @@ fn atoms_of_waters(topology: Topology, waters: LigandsByWater) -> List<Size> {
 
 // Pairs each protein group with the ligands of the waters that it touches.
 fn bridges(ligands_by_water: LigandsByWater, outer: Set<(Int, Int)>) -> Set<(Int, Int)> {
+  proved require every pair in outer { ligands_by_water.has(pair.0) }
   claim every ligand: Int {
     every protein: Int {
       result.has((ligand, protein)) == any water: Int {
