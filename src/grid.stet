@@ -51,6 +51,8 @@ pub fn close_groups(
 
     position = positions[other]
     cell = grid.cell_of(position)
+
+    // No close atom is missed by looking in this cell alone.
     prove every atom in few {
       if are_close(box, positions, atom, other, cutoff) { is_listed(candidates, cell, atom) }
     } by {
@@ -101,9 +103,7 @@ fn extent(positions: [Point], atoms: [Size]) -> F64 {
   claim every atom in atoms { is_bounded(positions[atom], result) }
 
   var largest = 0.0
-  for at, atom in atoms {
-    invariant every done in atoms[..at] { is_bounded(positions[done], largest) }
-
+  for atom in atoms {
     point = positions[atom]
     largest = max(largest, max(point.x.abs(), max(point.y.abs(), point.z.abs())))
   }
@@ -145,14 +145,7 @@ fn Grid.atoms_around_cells(self, positions: [Point], atoms: [Size]) -> Map<Int, 
   }
 
   var cells = Map<Int, List<Size>>()
-  for done, atom in atoms {
-    invariant every cell: Int {
-      every other: Size {
-        is_listed(cells, cell, other)
-          == (atoms[..done].has(other) and @is_around(positions[other], cell))
-      }
-    }
-
+  for atom in atoms {
     list_in_cells(edit cells, atom, @cells_around(positions[atom]))
   }
 
@@ -178,6 +171,7 @@ fn Grid.cells_around(self, point: Point) -> List<Int> {
   var cells = List<Int>()
   cells.reserve(xs.size * ys.size * zs.size)
   for xs_done, x in xs {
+    // The block is filled a slab at a time, and each slab a row at a time.
     invariant every cell: Int { cells.has(cell) == is_in_block(cell, xs[..xs_done], ys, zs) }
 
     spec before = cells

@@ -60,7 +60,6 @@ proof fn root_is_bounded(x: F64, cutoff: F64) {
   claim x.abs() <= more
 
   prove more * more > cutoff * cutoff
-  prove if x.abs() >= more { x * x >= more * more }
 }
 
 // A layer is thicker than the cutoff, by at least half the margin.
@@ -72,13 +71,11 @@ proof fn margin_in_turns(side: F64, cutoff: F64, extent: F64, layers: F64) {
   spec scale = extent * inverse + 1.0
   claim (cutoff * inverse + 5e-14 * scale) * layers < 1.0
   claim 1.0 <= scale <= 1e14 and 0.0 <= cutoff * inverse <= 0.3
-
-  prove layers * (cutoff + 1e-13 * (extent + side)) <= side * 1.000000000000001
 }
 
 proof fn product_is_bounded(x: F64, limit: F64, factor: F64) {
   require x.abs() <= limit <= 1e30, 1e-16 <= factor <= 1e16
-  claim (x * factor).abs() <= limit * factor * 1.000000000000001 + 1e-30 by { cases x >= 0.0 }
+  claim (x * factor).abs() <= limit * factor * 1.000000000000001 + 1e-30
 }
 
 proof fn product_distributes(a: F64, b: F64, factor: F64, scale: F64) {
@@ -87,13 +84,12 @@ proof fn product_distributes(a: F64, b: F64, factor: F64, scale: F64) {
   claim ((a - b) * factor - (a * factor - b * factor)).abs() <= 1e-15 * scale by {
     cases a >= 0.0
     cases b >= 0.0
-    cases a - b >= 0.0
   }
 }
 
 proof fn inverse_undoes(boxes: F64, side: F64, scale: F64) {
   require boxes.abs() <= scale, 1.0 <= scale <= 1e25, 1e-15 <= side <= 1e15
-  claim (side * boxes * (1.0 / side) - boxes).abs() <= 5e-16 * scale by { cases boxes >= 0.0 }
+  claim (side * boxes * (1.0 / side) - boxes).abs() <= 5e-16 * scale
 }
 
 proof fn boxes_are_bounded(offset: F64, side: F64) {
@@ -193,7 +189,6 @@ proof fn floor_is_whole(x: F64) {
   claim F64(whole(x.floor())) == x.floor() and 0.0 <= x - x.floor() <= 1.0
 
   prove F64(x.floor().to_int_clamped()) == x.floor()
-  prove whole(x.floor()) == x.floor().to_int_clamped()
 }
 
 proof fn at_most_one_face(a: F64, b: F64, a_box: Whole, b_box: Whole, boxes: Whole) {

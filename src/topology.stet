@@ -46,9 +46,10 @@ pub fn Topology.new(roles: [Role], group_of: [Int]) -> Topology fails Problem {
 
   var ligand_atoms = List<Size>(), protein_atoms = List<Size>(), water_atoms = List<Size>()
   for atom, group in group_of {
+    // Each list is right for the atoms so far.
     invariant lists_role(ligand_atoms, roles, group_of[..atom], :ligand)
-    invariant lists_role(protein_atoms, roles, group_of[..atom], :protein)
-    invariant lists_role(water_atoms, roles, group_of[..atom], :water)
+      and lists_role(protein_atoms, roles, group_of[..atom], :protein)
+      and lists_role(water_atoms, roles, group_of[..atom], :water)
 
     match roles[group] {
       :ligand => ligand_atoms.push(atom)
