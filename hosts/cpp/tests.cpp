@@ -135,11 +135,21 @@ Report reference_report(const Run& run, NearestImage nearest) {
   return report;
 }
 
+Key key_of(const Contact& contact) { return {contact.ligand, contact.protein, contact.kind}; }
+
+// The episodes or totals are sorted by ligand, protein and kind, with no contact listed twice.
+template <class Item>
+void check_order(const std::vector<Item>& items) {
+  for (std::size_t i = 1; i < items.size(); ++i) {
+    CHECK(key_of(items[i - 1].contact) < key_of(items[i].contact));
+  }
+}
+
 // Each frame's slices are pushed by several threads at once, which share a lock.
 Report tracked_report(const Run& run, std::size_t slice_size, std::size_t thread_count) {
   Report report;
-  auto key_of = [](const Contact& c) { return Key{c.ligand, c.protein, c.kind}; };
   auto keep = [&](const std::vector<Episode>& episodes) {
+    check_order(episodes);
     for (const Episode& e : episodes) {
       report.episodes.emplace_back(key_of(e.contact), e.first_frame, e.last_frame, e.contact_frames,
                                    e.cut_by_start, e.cut_by_end);
@@ -150,11 +160,15 @@ Report tracked_report(const Run& run, std::size_t slice_size, std::size_t thread
   std::mutex mutex;
   for (const Frame& frame : run.frames) {
     int64_t number = tracker.begin_frame(frame.box);
+    int64_t missing = frame.positions.size();
     auto push_from = [&](std::size_t atom) {
       for (; atom < frame.positions.size(); atom += thread_count * slice_size) {
         std::size_t count = std::min(slice_size, frame.positions.size() - atom);
         std::lock_guard lock(mutex);
-        keep(tracker.push_slice(number, atom, &frame.positions[atom], count).episodes);
+        Progress progress = tracker.push_slice(number, atom, &frame.positions[atom], count);
+        missing -= count;
+        CHECK(progress.missing_atoms == missing);
+        keep(progress.episodes);
       }
     };
 
@@ -166,6 +180,7 @@ Report tracked_report(const Run& run, std::size_t slice_size, std::size_t thread
 
   keep(tracker.finish());
   std::sort(report.episodes.begin(), report.episodes.end());
+  check_order(tracker.totals());
   for (const Total& total : tracker.totals()) report.totals[key_of(total.contact)] += total.frames;
   return report;
 }
