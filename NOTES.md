@@ -12,7 +12,7 @@
 3. An episode that the start or the end of the run may have cut off is marked as incomplete, and no other is.
 4. Every frame of contact is in exactly one episode, and is counted once in the totals.
 5. How a frame is sliced never changes the answer, and a frame with atoms missing is never counted.
-6. A call that's refused changes nothing, and doesn't bring the simulator down.
+6. A valid call is accepted. One that's refused changes nothing, and doesn't bring the simulator down.
 7. Memory doesn't grow with the length of the run, apart from a total for each new pair that touches.
 
 ## Other rules

@@ -78,19 +78,39 @@ among a million. With 100 such ligands among 100,000 atoms, it took 25 ms (hosts
 
 ## What's proved, and what's tested
 
-Given the contacts that were found in each frame, it's **proved** that:
+It's **proved**, for every input, that:
 
+- The grid finds just the pairs of groups that a direct distance check of every pair of atoms would,
+  across faces too. Rounding never makes it miss one.
+- A frame is recorded with just the `direct`, `bridged` and `either` contacts of the positions that
+  were pushed, in the box that it was begun with, and with the run's groups, roles and cutoffs. So how
+  it was sliced makes no difference.
 - A separation shorter than the grace period never splits an episode, and any other always does.
 - Each episode is returned exactly once, with the right first frame, last frame and count.
 - An episode is marked as incomplete exactly when the start or the end of the run may have cut it off.
-- Each contact that has held has a total, which is the number of frames that it held in.
+- Each contact that has held has one total, which is the number of frames that it held in. No other
+  contact has one.
+- The totals, and the episodes from each call, are sorted by ligand group, protein group and kind.
+- A frame is counted just when its last atom is accepted, and a discarded one never is.
+  `missing_atoms`, `frames_completed` and the number that `begin_frame` returns are right.
+- Each call is accepted exactly when its input is valid and it comes in turn. One that's refused
+  changes nothing.
+- No index goes out of range, and no integer overflows, apart from the counters below.
 
-It's also proved that a frame is counted just when its last atom is accepted, and that a call that's
-refused changes nothing.
+The proofs stop at these, which are **only tested**:
 
-Finding those contacts is **only tested**: the distances, the grid and the water bridges are compared
-with a check of every pair, across faces, in thin boxes and right at the cutoff. It's also only
-tested that good input is accepted, that slicing doesn't change the answer, that memory stays level
-over a long run, and that the C++ wrapper works.
+- **The direct distance check itself,** which the claims above share with the code. Along one axis,
+  it's proved to use the nearest image, to within 1e-14 of the offset plus the side, for sides from
+  1e-15 to 1e15 and offsets up to 1e15. Combining the three axes and comparing with the cutoff is
+  tested against a search of the images, in Stet and in C++.
+- **Which lengths are valid.** It's proved that any from 1e-15 to 1e15 is, and that a valid one is
+  positive and finite. The real limits, near 1e-154 and 1e154, are tested, and so is checking all three
+  sides of a box.
+- The reason that a refusal gives.
+- That memory stays level over a long run.
+- The C++ wrapper, including threads that share a tracker under a lock.
 
-Indexes and counters are **checked at run time**, and a bug there would abort the process.
+The proofs also rely on what Stet's standard library says of itself.
+
+The counters that go up by one in each frame are **checked at run time**. One would abort the process
+if it overflowed, which takes at least 2^56 frames.
