@@ -138,3 +138,11 @@ test "neither slicing nor refused slices change the answer" (seed: u32) {
 
   expect sliced.finish() == whole.finish()
 }
+
+test "a ligand that has flown off touches only the residue that its image is next to" {
+  var tracker = Tracker.new([:ligand, :protein, :protein, :protein], [0, 1, 2, 3], settings)
+
+  // 1e20 is a whole number of boxes from 0.
+  _ = tracker.play([along_x([1.0e20, 0.5, 3.0, 5.0])])
+  expect tracker.totals().map(total => total.contact.protein) == [1, 1]
+}
