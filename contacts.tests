@@ -146,3 +146,39 @@ test "a ligand that has flown off touches only the residue that its image is nex
   _ = tracker.play([along_x([1.0e20, 0.5, 3.0, 5.0])])
   expect tracker.totals().map(total => total.contact.protein) == [1, 1]
 }
+
+// Draws a coordinate of any size up to 2^610, and returns it with its image in the box. The image
+// is worked out in whole numbers, so it's exact, and shares nothing with the library.
+fn coordinate_and_image(edit rng: random.Rng, side: Int) -> (F64, F64) {
+  start = rng.below(2001) - 1000
+  doublings = rng.below(rng.choice([1, 64, 600]) else panic("the list has items"))
+  var image = start.floor_mod(side)
+  for _ in 0..doublings { image = 2 * image % side }
+  (F64(start).ldexp(doublings), F64(image))
+}
+
+test "atoms touch what their images in the box do, however far away they are" (seed: u32) {
+  var rng = random.new(seed)
+  unit = F64(2).powi(each(-500, -33, 0, 400))
+  sides = List.filled_by(3, _ => 2 + rng.below(7))
+
+  var far = List<Point>(), inside = List<Point>()
+  for _ in 0..24 {
+    x = coordinate_and_image(edit rng, sides[0])
+    y = coordinate_and_image(edit rng, sides[1])
+    z = coordinate_and_image(edit rng, sides[2])
+    far.push(Point { x: x.0 * unit, y: y.0 * unit, z: z.0 * unit })
+    inside.push(Point { x: x.1 * unit, y: y.1 * unit, z: z.1 * unit })
+  }
+
+  size = BoxSize { x: F64(sides[0]) * unit, y: F64(sides[1]) * unit, z: F64(sides[2]) * unit }
+  scaled = Settings { ..settings, cutoffs: Cutoffs { direct: 1.5 * unit, bridge: 2.0 * unit } }
+  roles = List.filled_by(24, group => Role.all[group % 3])
+  totals = [far, inside].map(positions => {
+    var tracker = Tracker.new(roles, List.filled_by(24, atom => atom), scaled)
+    _ = tracker.push_slice(tracker.begin_frame(size), 0, positions)
+    tracker.totals()
+  })
+
+  expect totals[0] == totals[1]
+}
