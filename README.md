@@ -103,6 +103,9 @@ The proofs stop at these, which are **only tested**:
   it's proved to use the nearest image, to within 1e-14 of the offset plus the side, for sides from
   1e-15 to 1e15 and offsets up to 1e15. Combining the three axes and comparing with the cutoff is
   tested against a search of the images, in Stet and in C++.
+- **Bringing a distant atom near.** A coordinate that's over 1,000 boxes out is replaced by its exact
+  remainder before anything is measured, which keeps that bound to about 2e-11 of a side. The claims
+  share this step with the code too. It's tested against images worked out in whole numbers.
 - **Which lengths are valid.** It's proved that any from 1e-15 to 1e15 is, and that a valid one is
   positive and finite. The real limits, near 1e-154 and 1e154, are tested, and so is checking all three
   sides of a box.

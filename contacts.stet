@@ -111,11 +111,13 @@ export fn Tracker.push_slice(
 
   claim if fails { identical(self, old self) }
 
-  // The slice's atoms arrive with these positions, and the others are left alone.
-  claim if succeeds {
+  // The slice's atoms arrive at images of these positions, and the others are left alone.
+  claim if succeeds and old @phase is :filling(size) {
     identical(
       @frame.positions,
-      (old @frame.positions)[..first_atom] + positions + (old @frame.positions)[stop..],
+      (old @frame.positions)[..first_atom]
+        + positions.map(point => size.bring_near(point))
+        + (old @frame.positions)[stop..],
     )
       and every atom, arrived in @frame.has_arrived {
         arrived == ((old @frame.has_arrived)[atom] or first_atom <= atom < stop)
@@ -170,7 +172,7 @@ export fn Tracker.push_slice(
     :finished => fail :run_finished
   }
 
-  @frame.add(first_atom, positions)
+  @frame.add(box, first_atom, positions)
   if @frame.missing > 0 {
     return Progress { missing_atoms: @frame.missing, episodes: [] }
   }

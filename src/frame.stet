@@ -1,10 +1,10 @@
 // Puts one frame together from slices, which may come in any order.
 
 import ./problem { Problem }
-import ./space { Point }
+import ./space { BoxSize, Point }
 
 pub type Frame {
-  // An atom that hasn't arrived has a stale position.
+  // These have been brought near the box. An atom that hasn't arrived has a stale position.
   pub readonly positions: List<Point>,
   pub readonly has_arrived: List<Bool>,
   pub readonly missing: Int,
@@ -28,8 +28,9 @@ pub fn Frame.clear(edit self) {
   @missing = @has_arrived.size
 }
 
-pub fn Frame.add(edit self, first_atom: Int, slice: [Point]) fails Problem {
+pub fn Frame.add(edit self, box: BoxSize, first_atom: Int, slice: [Point]) fails Problem {
   spec stop = first_atom + slice.size
+  spec images = slice.map(point => box.bring_near(point))
 
   claim succeeds
     == (0 <= first_atom
@@ -38,7 +39,7 @@ pub fn Frame.add(edit self, first_atom: Int, slice: [Point]) fails Problem {
       and slice.all(point => point.is_finite()))
   claim if fails { identical(self, old self) }
   claim if succeeds {
-    identical(@positions, (old @positions)[..first_atom] + slice + (old @positions)[stop..])
+    identical(@positions, (old @positions)[..first_atom] + images + (old @positions)[stop..])
       and every atom, arrived in @has_arrived {
         arrived == ((old @has_arrived)[atom] or first_atom <= atom < stop)
       }
@@ -51,7 +52,7 @@ pub fn Frame.add(edit self, first_atom: Int, slice: [Point]) fails Problem {
     fail :not_finite(first_atom + at)
   }
 
-  @positions[first_atom..end].copy_from(slice)
+  for at, point in slice { @positions[first_atom + at] = box.bring_near(point) }
   @has_arrived[first_atom..end].fill(true)
   @missing -= slice.size
 }

@@ -20,7 +20,20 @@ pub fn is_length(length: F64) -> Bool {
   length > 0.0 and F64.smallest_normal() <= length * length <= F64.max_value()
 }
 
-// The direct distance check, between `a` and the nearest image of `b`.
+// Returns an image of the point that's within `max_drift` boxes of the origin. Rounding in the
+// distance check grows with the coordinates, and far enough out it would hide the whole box.
+pub fn BoxSize.bring_near(self, point: Point) -> Point {
+  Point { x: near(point.x, @x), y: near(point.y, @y), z: near(point.z, @z) }
+}
+
+// A remainder is exact but slow, so it's spared for atoms that have only diffused out of the box.
+const max_drift = 1000.0
+
+fn near(coordinate: F64, side: F64) -> F64 {
+  if coordinate.abs() <= max_drift * side { coordinate } else { coordinate % side }
+}
+
+// The direct distance check, between `a` and the nearest image of `b`. Bring both near first.
 pub fn BoxSize.is_within(self, a: Point, b: Point, cutoff: F64) -> Bool {
   x = nearest_image(a.x - b.x, @x)
   y = nearest_image(a.y - b.y, @y)
