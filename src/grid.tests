@@ -110,3 +110,14 @@ test "atoms that have flown off hide nobody else's neighbors" {
 test "there are no pairs if either side is empty" {
   expect check_pairs(cube(9.0), along(:x, [1.0, 1.0]), each(0, 2), 1.0) == 0
 }
+
+// Says whether the grid would measure a pair, which is what takes the time.
+fn is_measured(box: BoxSize, a: Point, b: Point, cutoff: F64) -> Bool {
+  grid = Grid.new(box, cutoff, extent([a, b], [0, 1]))
+  grid.atoms_around_cells([a], [0]).has(grid.cell_of(b))
+}
+
+test "a molecule alone in a vast box doesn't have every pair measured" {
+  positions = along(:x, [1.0, 51.0])
+  expect not is_measured(cube(1.0e9), positions[0], positions[1], 4.0)
+}
