@@ -121,3 +121,20 @@ test "a molecule alone in a vast box doesn't have every pair measured" {
   positions = along(:x, [1.0, 51.0])
   expect not is_measured(cube(1.0e9), positions[0], positions[1], 4.0)
 }
+
+test "atoms five cutoffs apart are never measured, in a box of up to 1e12 cutoffs" (seed: u32) {
+  var rng = random.new(seed)
+  cutoff = each(4.0e-10, 0.4, 4.0)
+  sides = List.filled_by(3, _ => cutoff * F64(10).pow(1.0 + 11.0 * rng.float()))
+  axis = each(0..3)
+
+  a = sides.map(side => side * (2.0 * rng.float() - 1.0))
+  var b = copy a
+  b[axis] += max(5.0 * cutoff, sides[axis] / 2.0 * rng.float().powi(20))
+  expect not is_measured(
+    BoxSize { x: sides[0], y: sides[1], z: sides[2] },
+    Point { x: a[0], y: a[1], z: a[2] },
+    Point { x: b[0], y: b[1], z: b[2] },
+    cutoff,
+  )
+}
