@@ -24,4 +24,4 @@
 - A slice is refused whole if it repeats an atom or has a coordinate that isn't finite, even for an ignored atom. An empty slice is accepted.
 - An atom at any finite distance counts as being at its image in the box. So a simulation that has blown up isn't noticed until a coordinate is infinite or NaN.
 - A cutoff or a box's side has to be between about 1e-154 and 1e154, so that its square fits in a double.
-- With a cutoff under 1e-15, or a box's side over 1e15, the answer is the same but slower, since the grid may measure every pair.
+- With a cutoff under 1e-15, or a box's side that's over 1e15 or over 1e12 cutoffs, the answer is the same but slower, since the grid may measure every pair.

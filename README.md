@@ -73,8 +73,9 @@ or `cut_by_end`) if a contact in the frame just before or after the run would ha
 Bad input throws `contacts::Error`, or `std::invalid_argument` for a number that isn't a role.
 Threads that share a tracker need a lock. Running out of memory aborts the process.
 
-On one core, a frame with one ligand of 50 atoms took about 1.4 ms among 100,000 atoms, and 14 ms
-among a million. With 100 such ligands among 100,000 atoms, it took 25 ms (hosts/cpp/scale.cpp).
+On one core, a frame with one ligand of 50 atoms took about 1.5 ms among 100,000 atoms, and 14 ms
+among a million. With 100 such ligands among 100,000 atoms, it took 27 ms (hosts/cpp/scale.cpp).
+If your faces don't join, pass a vast side, such as 1e9. One of over 1e12 cutoffs can be much slower.
 
 ## What's proved, and what's tested
 

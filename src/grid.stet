@@ -16,7 +16,7 @@ pub spec fn are_close(box: BoxSize, positions: [Point], a: Int, b: Int, cutoff: 
 //
 // A ligand is tiny beside the protein and the water. So each of the few is listed in its own cell
 // and in all those around it, and each of the many then costs one lookup, which mostly finds
-// nothing. Empty cells aren't stored, so the size of the box costs nothing.
+// nothing. Empty cells aren't stored, so a box of up to 1e12 cutoffs costs nothing extra.
 pub fn close_groups(
   box: BoxSize,
   positions: [Point],
@@ -121,30 +121,30 @@ fn Grid.new(box: BoxSize, cutoff: F64, extent: F64) -> Grid {
   }
 }
 
-fn Grid.cell_of(self, point: Point) -> Int {
-  cell_at(@x.layer_of(point.x), @y.layer_of(point.y), @z.layer_of(point.z))
+fn Grid.cell_of(self, point: Point) -> Cell {
+  (@x.layer_of(point.x), @y.layer_of(point.y), @z.layer_of(point.z))
 }
 
 // The cell is the point's own, or touches it.
-spec fn Grid.is_around(self, point: Point, cell: Int) -> Bool {
+spec fn Grid.is_around(self, point: Point, cell: Cell) -> Bool {
   opaque
   is_in_block(cell, @x.layers_around(point.x), @y.layers_around(point.y), @z.layers_around(point.z))
 }
 
-spec fn is_listed(cells: Map<Int, List<Size>>, cell: Int, atom: Size) -> Bool {
+spec fn is_listed(cells: Map<Cell, List<Size>>, cell: Cell, atom: Size) -> Bool {
   cells.get(cell) is some(atoms) and atoms.has(atom)
 }
 
 // Lists each atom in its own cell and in those that touch it.
-fn Grid.atoms_around_cells(self, positions: [Point], atoms: [Size]) -> Map<Int, List<Size>> {
+fn Grid.atoms_around_cells(self, positions: [Point], atoms: [Size]) -> Map<Cell, List<Size>> {
   proved require every atom in atoms { atom < positions.size }
-  claim every cell: Int {
+  claim every cell: Cell {
     every atom: Size {
       is_listed(result, cell, atom) == (atoms.has(atom) and @is_around(positions[atom], cell))
     }
   }
 
-  var cells = Map<Int, List<Size>>()
+  var cells = Map<Cell, List<Size>>()
   for atom in atoms {
     list_in_cells(edit cells, atom, @cells_around(positions[atom]))
   }
@@ -152,8 +152,8 @@ fn Grid.atoms_around_cells(self, positions: [Point], atoms: [Size]) -> Map<Int, 
   cells
 }
 
-fn list_in_cells(edit cells: Map<Int, List<Size>>, atom: Size, chosen: [Int]) {
-  claim every cell: Int {
+fn list_in_cells(edit cells: Map<Cell, List<Size>>, atom: Size, chosen: [Cell]) {
+  claim every cell: Cell {
     every other: Size {
       is_listed(cells, cell, other)
         == (is_listed(old cells, cell, other) or (other == atom and chosen.has(cell)))
@@ -164,29 +164,29 @@ fn list_in_cells(edit cells: Map<Int, List<Size>>, atom: Size, chosen: [Int]) {
 }
 
 // Returns the point's cell and those that touch it, once each.
-fn Grid.cells_around(self, point: Point) -> List<Int> {
-  claim every cell: Int { result.has(cell) == @is_around(point, cell) }
+fn Grid.cells_around(self, point: Point) -> List<Cell> {
+  claim every cell: Cell { result.has(cell) == @is_around(point, cell) }
 
   (xs, ys, zs) = (@x.layers_around(point.x), @y.layers_around(point.y), @z.layers_around(point.z))
-  var cells = List<Int>()
+  var cells = List<Cell>()
   cells.reserve(xs.size * ys.size * zs.size)
   for xs_done, x in xs {
     // The block is filled a slab at a time, and each slab a row at a time.
-    invariant every cell: Int { cells.has(cell) == is_in_block(cell, xs[..xs_done], ys, zs) }
+    invariant every cell: Cell { cells.has(cell) == is_in_block(cell, xs[..xs_done], ys, zs) }
 
     spec before = cells
     for ys_done, y in ys {
-      invariant every cell: Int {
+      invariant every cell: Cell {
         cells.has(cell) == (before.has(cell) or is_in_block(cell, [x], ys[..ys_done], zs))
       }
 
       spec before_row = cells
       for zs_done, z in zs {
-        invariant every cell: Int {
+        invariant every cell: Cell {
           cells.has(cell) == (before_row.has(cell) or is_in_block(cell, [x], [y], zs[..zs_done]))
         }
 
-        cells.push(cell_at(x, y, z))
+        cells.push((x, y, z))
       }
     }
   }
@@ -194,21 +194,20 @@ fn Grid.cells_around(self, point: Point) -> List<Int> {
   cells
 }
 
-spec fn is_in_block(cell: Int, xs: [Layer], ys: [Layer], zs: [Layer]) -> Bool {
+spec fn is_in_block(cell: Cell, xs: [Layer], ys: [Layer], zs: [Layer]) -> Bool {
   any x in xs {
     any y in ys {
-      any z in zs { cell == cell_at(x, y, z) }
+      any z in zs { cell == (x, y, z) }
     }
   }
 }
 
-// This lets a cell's three layers share an Int. A longer side just gets thicker layers.
-const max_layers = 1 << 20
+// The margin in `Axis.new` keeps a side to fewer layers than this, so this never thickens them.
+const max_layers = 1 << 44
 
 type Layer = Int where 0 <= it < max_layers
 type LayerCount = Int where 1 <= it <= max_layers
-
-fn cell_at(x: Layer, y: Layer, z: Layer) -> Int { (x * max_layers + y) * max_layers + z }
+type Cell = (Layer, Layer, Layer)
 
 // One side of the box, cut into equal layers of cells.
 type Axis { inverse_side: F64, layers: LayerCount }
