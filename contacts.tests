@@ -182,3 +182,11 @@ test "atoms touch what their images in the box do, however far away they are" (s
 
   expect totals[0] == totals[1]
 }
+
+test "a worker that has no atoms may push last" {
+  var tracker = three_atoms()
+  number = tracker.begin_frame(box)
+  _ = tracker.push_slice(number, 0, direct)
+  expect tracker.push_slice(number, 3, []) == Progress { missing_atoms: 0, episodes: [] }
+  expect tracker.frames_completed() == 1
+}
