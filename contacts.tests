@@ -190,3 +190,28 @@ test "a worker that has no atoms may push last" {
   expect tracker.push_slice(number, 3, []) == Progress { missing_atoms: 0, episodes: [] }
   expect tracker.frames_completed() == 1
 }
+
+type Cut = Int where 0 <= it <= 3
+
+test "any slices that cover a frame are accepted, in any order" (cuts: List<Cut>, seed: u32) {
+  var rng = random.new(seed)
+  ends = [0] + cuts.map(cut => Int(cut)).sorted() + [3]
+  var slices = List.filled_by(ends.size - 1, at => (ends[at], ends[at + 1]))
+  var whole = three_atoms(), sliced = three_atoms()
+
+  for positions in [direct, apart, apart, bridged] {
+    rng.shuffle(edit slices)
+    number = sliced.begin_frame(box)
+    var missing = 3, ended = List<Episode>()
+    for (start, end) in slices {
+      progress = sliced.push_slice(number, start, positions[start..end])
+      missing -= end - start
+      expect progress.missing_atoms == missing
+      ended.append(progress.episodes)
+    }
+
+    expect ended == whole.play([positions])
+  }
+
+  expect sliced.totals() == whole.totals() and sliced.finish() == whole.finish()
+}
