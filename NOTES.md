@@ -4,7 +4,7 @@
 - **Is a bridged contact part of a direct one's episode?** The spec could mean either, so each pair of groups is followed in three ways: `direct`, `bridged` and `either`. A caller picks one kind, and doesn't add them up.
 - **Is an episode near an end of the run cut off?** We say yes if a contact just outside the run would have belonged to it. With a grace period of 3, that's an episode with a contact in the first 3 frames or the last 3.
 - **Are boxes always rectangular?** We assume so. A skewed (triclinic) box can't be described.
-- **Can slices of two frames arrive mixed?** We assume not, and refuse a slice of any frame but the open one.
+- **Can slices of two frames arrive mixed?** We assume not, and refuse the atoms of any frame but the open one.
 
 ## Rules that must always hold
 1. The neighbors found are those that a direct distance check finds, including across the box's faces.
@@ -21,7 +21,7 @@
 - A box may be thinner than twice the cutoff. Only the nearest image of an atom counts.
 - A grace period of 0 acts like one of 1, since a separation lasts at least a frame.
 - The totals, and the episodes from each call, are sorted by ligand group, protein group and kind. A pair that has never touched has no total.
-- A slice is refused whole if it repeats an atom or has a coordinate that isn't finite, even for an ignored atom. An empty slice is accepted.
+- A slice is refused whole if it repeats an atom or has a coordinate that isn't finite, even for an ignored atom. An empty slice is accepted, even after its frame's last atom, until the next frame is begun or the run is finished. Its `first_atom` may be from 0 to the number of atoms.
 - An atom at any finite distance counts as being at its image in the box. So a simulation that has blown up isn't noticed until a coordinate is infinite or NaN.
 - A cutoff or a box's side has to be between about 1e-154 and 1e154, so that its square fits in a double.
 - With a cutoff under 1e-15, or a box's side that's over 1e15 or over 1e12 cutoffs, the answer is the same but slower, since the grid may measure every pair.

@@ -90,7 +90,8 @@ export fn Tracker.begin_frame(edit self, box: BoxSize) -> Int fails Problem {
 }
 
 // Adds the positions of atoms `first_atom`, `first_atom + 1` and so on to the open frame. Slices
-// may have any size and come in any order, so long as each atom comes once.
+// may have any size and come in any order, so long as each atom comes once. So an empty one may
+// follow the frame's last atom, until the next frame is begun or the run is finished.
 export fn Tracker.push_slice(
   edit self,
   frame_number: Int,
@@ -98,10 +99,12 @@ export fn Tracker.push_slice(
   positions: [Point],
 ) -> Progress fails Problem {
   spec stop = first_atom + positions.size
+  spec is_open = old @phase is :filling(_) and frame_number == old @ledger.frames
+  spec is_just_completed =
+    old @phase is :between_frames and 0 <= frame_number == old @ledger.frames - 1
 
   claim succeeds
-    == (old @phase is :filling(_)
-      and frame_number == old @ledger.frames
+    == ((is_open or (is_just_completed and positions.is_empty()))
       and 0 <= first_atom
       and stop <= @topology.group_of.size
       and not (old @frame.has_arrived)[first_atom..stop].has(true)
@@ -109,7 +112,8 @@ export fn Tracker.push_slice(
         point.x.is_finite() and point.y.is_finite() and point.z.is_finite()
       })
 
-  claim if fails { identical(self, old self) }
+  claim if fails or is_just_completed { identical(self, old self) }
+  claim if succeeds and is_just_completed { result == Progress { missing_atoms: 0, episodes: [] } }
 
   // The slice's atoms arrive at images of these positions, and the others are left alone.
   claim if succeeds and old @phase is :filling(size) {
@@ -125,7 +129,7 @@ export fn Tracker.push_slice(
   }
 
   // The frame stays open, in the same box, for as long as atoms are missing.
-  claim if succeeds {
+  claim if succeeds and is_open {
     result.missing_atoms == @frame.has_arrived.count(arrived => not arrived)
       and if result.missing_atoms > 0 {
         identical(@phase, old @phase)
@@ -144,7 +148,7 @@ export fn Tracker.push_slice(
 
   // A frame is counted just when its last atom arrives, and earlier ones stay as they were.
   claim identical(@ledger.history[..old @ledger.frames], old @ledger.history)
-  claim if succeeds {
+  claim if succeeds and is_open {
     @ledger.frames == old @ledger.frames + Int(not @frame.has_arrived.has(false))
   }
 
@@ -168,6 +172,10 @@ export fn Tracker.push_slice(
 
   box = match @phase {
     :filling(size) if frame_number == @ledger.frames => size
+    :between_frames if positions.is_empty() and 0 <= frame_number == @ledger.frames - 1 => {
+      if not 0 <= first_atom <= @frame.positions.size { fail :slice_out_of_range }
+      return Progress { missing_atoms: 0, episodes: [] }
+    }
     :filling(_) | :between_frames => fail :frame_not_open(frame_number)
     :finished => fail :run_finished
   }

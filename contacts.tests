@@ -83,7 +83,7 @@ test "a slice has to be for the open frame" {
   var tracker = three_atoms()
   expect tracker.push_slice(0, 0, direct) fails :frame_not_open(0)
   _ = tracker.play([direct])
-  expect tracker.push_slice(0, 0, []) fails :frame_not_open(0)
+  expect tracker.push_slice(0, 0, direct[..1]) fails :frame_not_open(0)
   expect tracker.begin_frame(box) == 1
   expect tracker.push_slice(0, 0, direct) fails :frame_not_open(0)
   expect tracker.push_slice(2, 0, direct) fails :frame_not_open(2)
@@ -214,4 +214,14 @@ test "any slices that cover a frame are accepted, in any order" (cuts: List<Cut>
   }
 
   expect sliced.totals() == whole.totals() and sliced.finish() == whole.finish()
+}
+
+test "a late empty slice has to be in range, and for the frame that was just completed" {
+  var tracker = three_atoms()
+  expect tracker.push_slice(-1, 0, []) fails :frame_not_open(-1)
+  _ = tracker.play([direct, direct])
+  expect tracker.push_slice(each(-1, 0, 2), 0, []) fails :frame_not_open(_)
+  expect tracker.push_slice(1, each(-1, 4), []) fails :slice_out_of_range
+  _ = tracker.begin_frame(box)
+  expect tracker.push_slice(1, 0, []) fails :frame_not_open(1)
 }
