@@ -16,6 +16,9 @@ compile() {
 compile tests -ffp-contract=off
 dist/tests
 
+compile no_memory
+dist/no_memory
+
 compile demo
 dist/demo > dist/demo.txt
 diff hosts/cpp/demo.expected dist/demo.txt
