@@ -60,6 +60,39 @@ void test_finish_loses_no_episode() {
   });
 }
 
+// Makes every kind of call, each of which is retried, and checks that the whole answer arrives.
+void check_whole_run() {
+  const Point apart[] = {{0, 0, 0}, {4, 0, 0}};
+  Tracker tracker = retry(two_atoms);
+  std::size_t episodes = 0;
+  for (const Point* positions : {touching, apart, touching}) {
+    retry([&] { return tracker.begin_frame({9, 9, 9}); });
+    retry([&] { tracker.discard_frame(); });
+    auto frame = retry([&] { return tracker.begin_frame({9, 9, 9}); });
+    episodes += retry([&] { return tracker.push_slice(frame, 0, positions, 2); }).episodes.size();
+  }
+
+  episodes += retry([&] { return tracker.finish(); }).size();
+  CHECK(episodes == 4 && tracker.frames_completed() == 3);
+  CHECK(retry([&] { return tracker.totals(); }).at(0).frames == 2);
+}
+
+void test_no_failed_allocation_loses_anything() {
+  const int plenty = 1'000'000;
+  allocations_left = plenty;
+  check_whole_run();
+  int allocations = plenty - allocations_left;
+  allocations_left = -1;
+  CHECK(allocations > 0);
+
+  for (int failing = 0; failing < allocations; ++failing) {
+    check_passes_or_aborts([&] {
+      allocations_left = failing;
+      check_whole_run();
+    });
+  }
+}
+
 }  // namespace
 
 // If these were inlined, GCC would take them for a mismatched `new` and `free`.
@@ -73,4 +106,7 @@ void test_finish_loses_no_episode() {
 [[gnu::noinline]] void operator delete(void* block) noexcept { std::free(block); }
 [[gnu::noinline]] void operator delete(void* block, std::size_t) noexcept { std::free(block); }
 
-int main() { test_finish_loses_no_episode(); }
+int main() {
+  test_no_failed_allocation_loses_anything();
+  test_finish_loses_no_episode();
+}
