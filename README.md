@@ -71,7 +71,8 @@ counted in the episode's `contact_frames` or in the totals. An episode is incomp
 or `cut_by_end`) if a contact in the frame just before or after the run would have belonged to it.
 
 Bad input throws `contacts::Error`, or `std::invalid_argument` for a number that isn't a role.
-Threads that share a tracker need a lock. Running out of memory aborts the process.
+Threads that share a tracker need a lock. Running out of memory aborts the process, or throws
+`std::bad_alloc` from a call that has changed nothing.
 
 On one core, a frame with one ligand of 50 atoms took about 1.5 ms among 100,000 atoms, and 14 ms
 among a million. With 100 such ligands among 100,000 atoms, it took 27 ms (hosts/cpp/scale.cpp).
@@ -112,7 +113,7 @@ The proofs stop at these, which are **only tested**:
   sides of a box.
 - The reason that a refusal gives.
 - That memory stays level over a long run.
-- The C++ wrapper, including threads that share a tracker under a lock.
+- The C++ wrapper, including threads that share a tracker under a lock, and its running out of memory.
 
 The proofs also rely on what Stet's standard library says of itself.
 

@@ -38,8 +38,10 @@ namespace detail {
 template <class T>
 using Dropper = std::unique_ptr<T, void (*)(T*)>;
 
+// With no memory for the copy this aborts, as the library would. An exception would lose episodes
+// that the tracker has already forgotten.
 template <class List>
-auto to_vector(List list, void (*drop)(List*)) {
+auto to_vector(List list, void (*drop)(List*)) noexcept {
   Dropper<List> dropper(&list, drop);
   return std::vector(list.data, list.data + list.size);
 }
