@@ -62,7 +62,7 @@ the kind that you want, and don't add them up.
 |-|-|
 | `begin_frame(box)` | Opens the next frame, and returns its number, counting from 0 |
 | `push_slice(frame, first_atom, positions, count)` | Adds consecutive atoms, which needn't be inside the box. Slices may be empty, and come in any order. The one that completes the frame returns the episodes that are now known to be over, which the tracker then forgets |
-| `discard_frame()` | Drops a frame that can't be completed. The next one takes its number |
+| `discard_frame()` | Drops a frame that can't be completed. The next one takes its number, so make sure that no slice of the old one is still on its way |
 | `totals()`, `frames_completed()` | Say how many frames each contact has held in so far, and out of how many |
 | `finish()` | Ends the run, and returns the episodes that are still open |
 

@@ -60,7 +60,8 @@ struct Error : std::runtime_error {
   Problem problem;
 };
 
-// Follows one run. It can be moved but not copied, and threads that share one need a lock.
+// Follows one run. It can be moved but not copied, and threads that share one need a lock. One that
+// has been moved from can only be assigned to or destroyed.
 class Tracker {
  public:
   Tracker(const std::vector<Role>& roles, const std::vector<std::int64_t>& group_of_atom,
