@@ -1,12 +1,18 @@
-// Distances in a rectangular box whose opposite faces join.
+// Points, and their distances in a rectangular box whose opposite faces join.
 
-// An atom's position. It needn't be inside the box.
+// An atom's position, which needn't be inside the box, or an edge of a box.
 pub data Point { x: F64, y: F64, z: F64 }
+
+pub Point is vector
 
 // The lengths of the box's sides.
 pub data BoxSize { x: F64, y: F64, z: F64 }
 
 pub fn Point.is_finite(self) -> Bool { @x.is_finite() and @y.is_finite() and @z.is_finite() }
+
+pub fn Point.dot(self, other: Point) -> F64 { @x * other.x + @y * other.y + @z * other.z }
+
+pub fn Point.length(self) -> F64 { @dot(self).sqrt() }
 
 pub fn BoxSize.is_valid(self) -> Bool { is_length(@x) and is_length(@y) and is_length(@z) }
 
