@@ -12,6 +12,14 @@ pub fn Point.is_finite(self) -> Bool { @x.is_finite() and @y.is_finite() and @z.
 
 pub fn Point.dot(self, other: Point) -> F64 { @x * other.x + @y * other.y + @z * other.z }
 
+pub fn Point.cross(self, other: Point) -> Point {
+  Point {
+    x: @y * other.z - @z * other.y,
+    y: @z * other.x - @x * other.z,
+    z: @x * other.y - @y * other.x,
+  }
+}
+
 pub fn Point.length(self) -> F64 { @dot(self).sqrt() }
 
 pub fn BoxSize.is_valid(self) -> Bool { is_length(@x) and is_length(@y) and is_length(@z) }
