@@ -1,0 +1,87 @@
+// A skewed box: which positions it accepts, and how they're brought into its brick.
+
+import arrays
+import math
+import ./brick { Brick }
+import ./edges { BoxEdges }
+import ./space { Point }
+
+pub type SkewedBox {
+  // These are as the caller gave them, since the limit on positions goes by them.
+  edges: BoxEdges,
+  // If a position is ua + vb + wc, its dot products with these are u, v and w.
+  reciprocals: [Point; 3],
+  pub readonly brick: Brick,
+}
+
+// The edges' lengths have to be in range, and they mustn't be nearly flat.
+pub fn SkewedBox.new(given: BoxEdges) -> SkewedBox {
+  BoxEdges { a, b, c } = given
+  volume = given.signed_volume()
+  SkewedBox {
+    edges: given,
+    reciprocals: [
+      exact_cross(b, c) / volume,
+      exact_cross(c, a) / volume,
+      exact_cross(a, b) / volume,
+    ],
+    brick: Brick.new(given),
+  }
+}
+
+fn exact_cross(p: Point, q: Point) -> Point {
+  Point {
+    x: math.exact_dot([p.y, -p.z], [q.z, q.y]),
+    y: math.exact_dot([p.z, -p.x], [q.x, q.z]),
+    z: math.exact_dot([p.x, -p.y], [q.y, q.x]),
+  }
+}
+
+const max_boxes = 1e6
+
+// The point is ua + vb + wc, with u, v or w beyond `max_boxes` either way.
+pub fn SkewedBox.is_too_far(self, point: Point) -> Bool {
+  not @reciprocals.all(reciprocal => is_surely_near(point, reciprocal))
+    and not is_exactly_near(@edges, point)
+}
+
+// Far along a vast edge, the terms for a short one cancel, and their rounding can dwarf the sum.
+fn is_surely_near(point: Point, reciprocal: Point) -> Bool {
+  (x, y, z) = (point.x * reciprocal.x, point.y * reciprocal.y, point.z * reciprocal.z)
+  (x + y + z).abs() + 1e-15 * (x.abs() + y.abs() + z.abs()) <= max_boxes
+}
+
+// This is Cramer's rule. It's slow, so it's kept for the points that are in doubt.
+fn is_exactly_near(box: BoxEdges, point: Point) -> Bool {
+  limit = max_boxes * box.signed_volume().abs()
+  BoxEdges { ..box, a: point }.signed_volume().abs() <= limit
+    and BoxEdges { ..box, b: point }.signed_volume().abs() <= limit
+    and BoxEdges { ..box, c: point }.signed_volume().abs() <= limit
+}
+
+// Returns the point's image in the brick, in the brick's own axes.
+pub fn SkewedBox.bring_near(self, point: Point) -> Point {
+  // Whole boxes come off first. Turning a distant point would round away its place in the box.
+  boxes = arrays.map(@reciprocals, reciprocal => point.dot(reciprocal).round_half_even())
+  BoxEdges { a, b, c } = @edges
+  @brick.place(Point {
+    x: minus_products(point.x, boxes, [a.x, b.x, c.x]),
+    y: minus_products(point.y, boxes, [a.y, b.y, c.y]),
+    z: minus_products(point.z, boxes, [a.z, b.z, c.z]),
+  })
+}
+
+// Subtracts each count times its length. What each step rounds off is put back at the end, which is
+// as good as working with twice the digits.
+fn minus_products(start: F64, counts: [F64; 3], lengths: [F64; 3]) -> F64 {
+  var left = start, lost = 0.0
+  for i in 0..3 {
+    (product, error) = edges.exact_product(-counts[i], lengths[i])
+    sum = left + product
+    added = sum - left
+    lost += (left - (sum - added)) + (product - added) + error
+    left = sum
+  }
+
+  left + lost
+}
