@@ -7,6 +7,7 @@ must only panic explicitly
 
 import ./src/episodes { Episode, Ledger, Total }
 import ./src/frame { Frame }
+import ./src/periodic { PeriodicBox }
 import ./src/problem { Problem }
 import ./src/space { BoxSize, Point }
 import ./src/topology { Role, Topology }
@@ -22,7 +23,7 @@ pub data Settings {
 // episodes that are then known to be over. The tracker doesn't keep them.
 pub data Progress { missing_atoms: Int, episodes: List<Episode> }
 
-type Phase = between_frames | filling(BoxSize) | finished
+type Phase = between_frames | filling(PeriodicBox) | finished
 
 // Follows one run of a simulation.
 pub type Tracker {
@@ -78,14 +79,14 @@ export fn Tracker.begin_frame(edit self, box: BoxSize) -> Int fails Problem {
   claim succeeds == (old @phase is :between_frames and box.is_valid())
   claim if fails { identical(self, old self) } else { @frame.missing == @frame.positions.size }
   claim if succeeds {
-    result == @ledger.history.size and identical(@phase, Phase.filling(box))
+    result == @ledger.history.size and identical(@phase, Phase.filling(:rectangular(box)))
   }
 
   @check_between_frames()
   if not box.is_valid() { fail :bad_box }
 
   @frame.clear()
-  @phase = :filling(box)
+  @phase = :filling(:rectangular(box))
   @ledger.frames
 }
 
@@ -116,11 +117,11 @@ export fn Tracker.push_slice(
   claim if succeeds and is_just_completed { result == Progress { missing_atoms: 0, episodes: [] } }
 
   // The slice's atoms arrive at images of these positions, and the others are left alone.
-  claim if succeeds and old @phase is :filling(size) {
+  claim if succeeds and old @phase is :filling(given) {
     identical(
       @frame.positions,
       (old @frame.positions)[..first_atom]
-        + positions.map(point => size.bring_near(point))
+        + positions.map(point => given.bring_near(point))
         + (old @frame.positions)[stop..],
     )
       and every atom, arrived in @frame.has_arrived {
@@ -139,10 +140,10 @@ export fn Tracker.push_slice(
   }
 
   // What's recorded is the contacts of those positions, in that box and with the run's cutoffs.
-  claim if succeeds and result.missing_atoms == 0 and old @phase is :filling(size) {
+  claim if succeeds and result.missing_atoms == 0 and old @phase is :filling(given) {
     every contact: Contact {
       @ledger.history[frame_number].has(contact)
-        == touching.snapshot(@topology, @cutoffs, size, @frame.positions).has(contact)
+        == touching.snapshot(@topology, @cutoffs, given, @frame.positions).has(contact)
     }
   }
 
@@ -171,7 +172,7 @@ export fn Tracker.push_slice(
   }
 
   box = match @phase {
-    :filling(size) if frame_number == @ledger.frames => size
+    :filling(given) if frame_number == @ledger.frames => given
     :between_frames if positions.is_empty() and 0 <= frame_number == @ledger.frames - 1 => {
       if not 0 <= first_atom <= @frame.positions.size { fail :slice_out_of_range }
       return Progress { missing_atoms: 0, episodes: [] }

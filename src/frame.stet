@@ -1,7 +1,8 @@
 // Puts one frame together from slices, which may come in any order.
 
+import ./periodic { PeriodicBox }
 import ./problem { Problem }
-import ./space { BoxSize, Point }
+import ./space { Point }
 
 pub type Frame {
   // These have been brought near the box. An atom that hasn't arrived has a stale position.
@@ -28,7 +29,7 @@ pub fn Frame.clear(edit self) {
   @missing = @has_arrived.size
 }
 
-pub fn Frame.add(edit self, box: BoxSize, first_atom: Int, slice: [Point]) fails Problem {
+pub fn Frame.add(edit self, box: PeriodicBox, first_atom: Int, slice: [Point]) fails Problem {
   spec stop = first_atom + slice.size
   spec images = slice.map(point => box.bring_near(point))
 

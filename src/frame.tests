@@ -1,4 +1,6 @@
-const box = BoxSize { x: 5.0, y: 5.0, z: 5.0 }
+import ./space { BoxSize }
+
+const box = PeriodicBox.rectangular(BoxSize { x: 5.0, y: 5.0, z: 5.0 })
 
 fn along_x(xs: [F64]) -> List<Point> { xs.map(x => Point { x, y: 0.0, z: 0.0 }) }
 

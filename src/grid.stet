@@ -1,11 +1,13 @@
 // Finds the pairs of atoms that are close together, without measuring every pair.
 
-part rounding
+part brick_grid, rounding
 
+import ./brick { Brick, steps }
+import ./periodic { PeriodicBox }
 import ./space { BoxSize, Point }
 
 // The direct distance check of two atoms, which are indexes into `positions`.
-pub spec fn are_close(box: BoxSize, positions: [Point], a: Int, b: Int, cutoff: F64) -> Bool {
+pub spec fn are_close(box: PeriodicBox, positions: [Point], a: Int, b: Int, cutoff: F64) -> Bool {
   opaque
   0 <= a < positions.size
     and 0 <= b < positions.size
@@ -18,7 +20,7 @@ pub spec fn are_close(box: BoxSize, positions: [Point], a: Int, b: Int, cutoff: 
 // and in all those around it, and each of the many then costs one lookup, which mostly finds
 // nothing. Empty cells aren't stored, so a box of up to 1e12 cutoffs costs nothing extra.
 pub fn close_groups(
-  box: BoxSize,
+  box: PeriodicBox,
   positions: [Point],
   group_of: [Int],
   few: [Size],
@@ -37,7 +39,7 @@ pub fn close_groups(
   }
 
   if few.is_empty() { return Set() }
-  largest = max(extent(positions, few), extent(positions, many))
+  largest = larger(extent(positions, few), extent(positions, many))
   grid = Grid.new(box, cutoff, largest)
   candidates = grid.atoms_around_cells(positions, few)
 
@@ -56,7 +58,9 @@ pub fn close_groups(
     prove every atom in few {
       if are_close(box, positions, atom, other, cutoff) { is_listed(candidates, cell, atom) }
     } by {
-      close_cells_touch(box, cutoff, largest, positions[atom], position)
+      if box is :rectangular(size) {
+        close_cells_touch(size, cutoff, largest, positions[atom], position)
+      }
     }
 
     nearby = candidates.get(cell) else continue
@@ -80,7 +84,7 @@ pub fn close_groups(
 
 // Atoms `a` and `b` are close, and are in this pair of groups.
 pub spec fn is_link(
-  box: BoxSize,
+  box: PeriodicBox,
   positions: [Point],
   group_of: [Int],
   cutoff: F64,
@@ -93,40 +97,79 @@ pub spec fn is_link(
     and are_close(box, positions, a, b, cutoff)
 }
 
-spec fn is_bounded(point: Point, limit: F64) -> Bool {
-  not (point.x.abs() > limit or point.y.abs() > limit or point.z.abs() > limit)
+spec fn is_bounded(point: Point, limit: Point) -> Bool {
+  not (point.x.abs() > limit.x or point.y.abs() > limit.y or point.z.abs() > limit.z)
 }
 
-// The largest magnitude of any coordinate of these atoms.
-fn extent(positions: [Point], atoms: [Size]) -> F64 {
+// The largest magnitude of these atoms' coordinates, along each axis.
+fn extent(positions: [Point], atoms: [Size]) -> Point {
   proved require every atom in atoms { atom < positions.size }
   claim every atom in atoms { is_bounded(positions[atom], result) }
 
-  var largest = 0.0
+  var largest = Point { x: 0.0, y: 0.0, z: 0.0 }
   for atom in atoms {
     point = positions[atom]
-    largest = max(largest, max(point.x.abs(), max(point.y.abs(), point.z.abs())))
+    largest = larger(largest, Point { x: point.x.abs(), y: point.y.abs(), z: point.z.abs() })
   }
 
   largest
 }
 
-type Grid { x: Axis, y: Axis, z: Axis }
+fn larger(a: Point, b: Point) -> Point {
+  Point { x: max(a.x, b.x), y: max(a.y, b.y), z: max(a.z, b.z) }
+}
 
-fn Grid.new(box: BoxSize, cutoff: F64, extent: F64) -> Grid {
-  Grid {
+type Grid = rectangular(BoxGrid) | skewed(BrickGrid)
+
+fn Grid.new(box: PeriodicBox, cutoff: F64, extent: Point) -> Grid {
+  match box {
+    :rectangular(size) =>
+      :rectangular(BoxGrid.new(size, cutoff, max(extent.x, max(extent.y, extent.z))))
+    :skewed(skewed) => :skewed(BrickGrid.new(skewed.brick, cutoff, extent))
+  }
+}
+
+fn Grid.cell_of(self, point: Point) -> Cell {
+  match self {
+    :rectangular(grid) => grid.cell_of(point)
+    :skewed(grid) => grid.cell_of(point)
+  }
+}
+
+spec fn Grid.is_around(self, point: Point, cell: Cell) -> Bool {
+  opaque
+  match self {
+    :rectangular(grid) => grid.is_around(point, cell)
+    :skewed(grid) => grid.cells_around(point).has(cell)
+  }
+}
+
+fn Grid.cells_around(self, point: Point) -> List<Cell> {
+  claim every cell: Cell { result.has(cell) == @is_around(point, cell) }
+
+  match self {
+    :rectangular(grid) => grid.cells_around(point)
+    :skewed(grid) => grid.cells_around(point)
+  }
+}
+
+// The grid for a rectangular box. Its cells wrap around, as the box does.
+type BoxGrid { x: Axis, y: Axis, z: Axis }
+
+fn BoxGrid.new(box: BoxSize, cutoff: F64, extent: F64) -> BoxGrid {
+  BoxGrid {
     x: Axis.new(box.x, cutoff, extent),
     y: Axis.new(box.y, cutoff, extent),
     z: Axis.new(box.z, cutoff, extent),
   }
 }
 
-fn Grid.cell_of(self, point: Point) -> Cell {
+fn BoxGrid.cell_of(self, point: Point) -> Cell {
   (@x.layer_of(point.x), @y.layer_of(point.y), @z.layer_of(point.z))
 }
 
 // The cell is the point's own, or touches it.
-spec fn Grid.is_around(self, point: Point, cell: Cell) -> Bool {
+spec fn BoxGrid.is_around(self, point: Point, cell: Cell) -> Bool {
   opaque
   is_in_block(cell, @x.layers_around(point.x), @y.layers_around(point.y), @z.layers_around(point.z))
 }
@@ -164,12 +207,17 @@ fn list_in_cells(edit cells: Map<Cell, List<Size>>, atom: Size, chosen: [Cell]) 
 }
 
 // Returns the point's cell and those that touch it, once each.
-fn Grid.cells_around(self, point: Point) -> List<Cell> {
+fn BoxGrid.cells_around(self, point: Point) -> List<Cell> {
   claim every cell: Cell { result.has(cell) == @is_around(point, cell) }
 
-  (xs, ys, zs) = (@x.layers_around(point.x), @y.layers_around(point.y), @z.layers_around(point.z))
+  block(@x.layers_around(point.x), @y.layers_around(point.y), @z.layers_around(point.z))
+}
+
+fn block(xs: [Layer], ys: [Layer], zs: [Layer]) -> List<Cell> {
+  claim every cell: Cell { result.has(cell) == is_in_block(cell, xs, ys, zs) }
+
   var cells = List<Cell>()
-  cells.reserve(xs.size * ys.size * zs.size)
+  cells.reserve(3 * 3 * 3)
   for xs_done, x in xs {
     // The block is filled a slab at a time, and each slab a row at a time.
     invariant every cell: Cell { cells.has(cell) == is_in_block(cell, xs[..xs_done], ys, zs) }
@@ -205,7 +253,10 @@ spec fn is_in_block(cell: Cell, xs: [Layer], ys: [Layer], zs: [Layer]) -> Bool {
 // The margin in `Axis.new` keeps a side to fewer layers than this, so this never thickens them.
 const max_layers = 1 << 44
 
-type Layer = Int where 0 <= it < max_layers
+// A brick's layers are numbered both ways from its middle.
+const last_layer = 1 << 60
+
+type Layer = Int where -last_layer <= it <= last_layer
 type LayerCount = Int where 1 <= it <= max_layers
 type Cell = (Layer, Layer, Layer)
 
@@ -240,7 +291,8 @@ fn layer_at(turns: F64, layers: LayerCount) -> Layer {
 // With fewer than three layers, the one before is also the one after, and is only listed once.
 fn Axis.layers_around(self, coordinate: F64) -> List<Layer> {
   claim every layer: Layer {
-    result.has(layer) == (layer < @layers and layers_touch(@layer_of(coordinate), layer, @layers))
+    result.has(layer)
+      == (0 <= layer < @layers and layers_touch(@layer_of(coordinate), layer, @layers))
   }
 
   before = @layer_of(coordinate) - 1

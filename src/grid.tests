@@ -1,8 +1,16 @@
 import random
+import ./edges { BoxEdges }
+import ./samples { at, other_edges, staggered, whole_box }
+import ./skewed { SkewedBox }
 
 // Compares the grid with a direct check of every pair, with the first `few_count` atoms as the few.
 // Returns how many pairs are close.
-fn check_pairs(box: BoxSize, positions: [Point], few_count: Size, cutoff: F64) -> ignorable Int {
+fn check_any_box(
+  box: PeriodicBox,
+  positions: [Point],
+  few_count: Size,
+  cutoff: F64,
+) -> ignorable Int {
   few = List.filled_by(few_count, atom => Size(atom))
   many = List.filled_by(positions.size - few_count, atom => Size(few_count + atom))
 
@@ -18,6 +26,10 @@ fn check_pairs(box: BoxSize, positions: [Point], few_count: Size, cutoff: F64) -
 
   expect found == expected
   found.size
+}
+
+fn check_pairs(box: BoxSize, positions: [Point], few_count: Size, cutoff: F64) -> ignorable Int {
+  check_any_box(:rectangular(box), positions, few_count, cutoff)
 }
 
 fn cube(side: F64) -> BoxSize { BoxSize { x: side, y: side, z: side } }
@@ -93,7 +105,7 @@ test "any unit gives the same pairs, and a real one gets thin layers" {
 }
 
 test "a cell is listed once, even where a box is too thin for three layers" {
-  grid = Grid.new(BoxSize { x: 1.5, y: 2.5, z: 9.5 }, 1.0, 0.0)
+  grid = BoxGrid.new(BoxSize { x: 1.5, y: 2.5, z: 9.5 }, 1.0, 0.0)
   cells = grid.cells_around(Point { x: 0.0, y: 0.0, z: 0.0 })
   expect cells.size == 6 and Set.of(cells).size == 6
 }
@@ -112,14 +124,14 @@ test "there are no pairs if either side is empty" {
 }
 
 // Says whether the grid would measure a pair, which is what takes the time.
-fn is_measured(box: BoxSize, a: Point, b: Point, cutoff: F64) -> Bool {
+fn is_measured(box: PeriodicBox, a: Point, b: Point, cutoff: F64) -> Bool {
   grid = Grid.new(box, cutoff, extent([a, b], [0, 1]))
   grid.atoms_around_cells([a], [0]).has(grid.cell_of(b))
 }
 
 test "a molecule alone in a vast box doesn't have every pair measured" {
   positions = along(:x, [1.0, 51.0])
-  expect not is_measured(cube(1.0e9), positions[0], positions[1], 4.0)
+  expect not is_measured(:rectangular(cube(1.0e9)), positions[0], positions[1], 4.0)
 }
 
 test "atoms five cutoffs apart are never measured, in a box of up to 1e12 cutoffs" (seed: u32) {
@@ -132,9 +144,57 @@ test "atoms five cutoffs apart are never measured, in a box of up to 1e12 cutoff
   var b = copy a
   b[axis] += max(5.0 * cutoff, sides[axis] / 2.0 * rng.float().powi(20))
   expect not is_measured(
-    BoxSize { x: sides[0], y: sides[1], z: sides[2] },
+    :rectangular(BoxSize { x: sides[0], y: sides[1], z: sides[2] }),
     Point { x: a[0], y: a[1], z: a[2] },
     Point { x: b[0], y: b[1], z: b[2] },
     cutoff,
   )
+}
+
+test "random atoms in a skewed box match a direct check, in any unit" (seed: u32) {
+  var rng = random.new(seed)
+  unit = each(1.0e-15, 1.0, 1.0e13)
+  BoxEdges { a, b, c } = whole_box(edit rng)
+  box = PeriodicBox.skewed(SkewedBox.new(BoxEdges { a: a * unit, b: b * unit, c: c * unit }))
+  positions = List.filled_by(40, _ => {
+    box.bring_near(at(rng.normal(), rng.normal(), rng.normal()) * 50.0 * unit)
+  })
+
+  check_any_box(box, positions, 10, unit * (0.1 + 5.0 * rng.float()))
+}
+
+test "in a skewed box, a tiny cutoff only joins atoms that coincide, and a vast one joins all" {
+  (cutoff, pairs) = each((1.5e-154, 1), (1.0e-15, 1), (1.0e15, 3), (1.3e154, 3))
+  box = PeriodicBox.skewed(SkewedBox.new(staggered))
+  expect check_any_box(box, along(:y, [3.0, 3.0, 3.001, -7.0]), 1, cutoff) == pairs
+}
+
+test "rounding loses no pair that's a cutoff apart in a skewed box" {
+  cutoff = each(0.35, 1.0, 2.5)
+  box = PeriodicBox.skewed(SkewedBox.new(staggered))
+  start = each(-10.0, -4.0 * cutoff, -4.0 * reach_of(cutoff), 10.0 - 4.0 * cutoff)
+  points = along(each(Direction.all), around_borders(start, cutoff, 8))
+  positions = points.map(point => box.bring_near(point))
+  expect check_any_box(box, positions + positions, points.size, cutoff) > 0
+}
+
+test "a cell is listed once, even where many images of an atom are near it" {
+  grid = BrickGrid.new(Brick.new(staggered), 9.0, at(10, 10, 10))
+  cells = grid.cells_around(at(4, 4, 4))
+  expect cells.size == 27 and Set.of(cells).size == 27
+}
+
+test "distant atoms in a skewed box aren't measured, whatever its edges, even vast ones" (
+  seed: u32,
+) {
+  var rng = random.new(seed)
+  upward = at(0, 0.6, 0.8)
+  height = each(100.0, 1.0e9, 9.0e14)
+  given = BoxEdges { a: at(100, 0, 0), b: at(50, 80, -60), c: upward * height }
+  box = PeriodicBox.skewed(SkewedBox.new(other_edges(edit rng, given)))
+
+  a = given.a * rng.float() + given.b * rng.float() + given.c * rng.float().powi(20)
+  direction = at(rng.normal(), rng.normal(), rng.normal())
+  b = a + direction * (30.0 / direction.length())
+  expect not is_measured(box, box.bring_near(a), box.bring_near(b), 4.0)
 }

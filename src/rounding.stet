@@ -10,10 +10,11 @@ spec fn layers_touch(a: Int, b: Int, layers: Int) -> Bool {
   -1 <= a - b <= 1 or a - b == layers - 1 or b - a == layers - 1
 }
 
-proof fn close_cells_touch(box: BoxSize, cutoff: F64, extent: F64, a: Point, b: Point) {
-  require is_bounded(a, extent), is_bounded(b, extent), box.is_within(a, b, cutoff)
+proof fn close_cells_touch(box: BoxSize, cutoff: F64, limit: Point, a: Point, b: Point) {
+  require is_bounded(a, limit), is_bounded(b, limit), box.is_within(a, b, cutoff)
 
-  spec grid = Grid.new(box, cutoff, extent)
+  spec extent = max(limit.x, max(limit.y, limit.z))
+  spec grid = BoxGrid.new(box, cutoff, extent)
   claim grid.is_around(a, grid.cell_of(b))
 
   each_square_is_bounded(

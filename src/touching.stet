@@ -1,7 +1,8 @@
 // Works out which groups are in contact in one frame.
 
 import ./grid
-import ./space { BoxSize, Point }
+import ./periodic { PeriodicBox }
+import ./space { Point }
 import ./topology { Role, Topology }
 
 // How two groups touch. Each kind has its own episodes and totals, and they can hold at once.
@@ -26,7 +27,7 @@ pub spec data Snapshot {
   roles: List<Role>,
   group_of: List<Int>,
   cutoffs: Cutoffs,
-  box: BoxSize,
+  box: PeriodicBox,
   positions: List<Point>,
 }
 
@@ -63,7 +64,7 @@ pub spec fn Snapshot.touch(self, first: Int, second: Int, cutoff: F64) -> Bool {
 pub spec fn snapshot(
   topology: Topology,
   cutoffs: Cutoffs,
-  box: BoxSize,
+  box: PeriodicBox,
   positions: [Point],
 ) -> Snapshot {
   Snapshot { roles: topology.roles, group_of: topology.group_of, cutoffs, box, positions }
@@ -72,7 +73,7 @@ pub spec fn snapshot(
 pub fn find_contacts(
   topology: Topology,
   cutoffs: Cutoffs,
-  box: BoxSize,
+  box: PeriodicBox,
   positions: [Point],
 ) -> Set<Contact> {
   proved require cutoffs.are_valid(), box.is_valid(), positions.size == topology.group_of.size

@@ -1,4 +1,5 @@
 import random
+import ./space { BoxSize }
 
 const cutoffs = Cutoffs { direct: 1.5, bridge: 1.0 }
 
@@ -7,7 +8,8 @@ const cutoffs = Cutoffs { direct: 1.5, bridge: 1.0 }
 fn kinds_on_line(atoms: [(Int, F64)]) -> List<Kind> {
   layout = Topology.new([:ligand, :protein, :water, :water, :ignored], atoms.map(atom => atom.0))
   positions = atoms.map(atom => Point { x: atom.1, y: 0.0, z: 0.0 })
-  found = find_contacts(layout, cutoffs, BoxSize { x: 20.0, y: 20.0, z: 20.0 }, positions)
+  box = BoxSize { x: 20.0, y: 20.0, z: 20.0 }
+  found = find_contacts(layout, cutoffs, :rectangular(box), positions)
   expect found.all(contact => contact.ligand == 0 and contact.protein == 1)
   Kind.all.filter(kind => found.has(Contact { ligand: 0, protein: 1, kind }))
 }
@@ -89,5 +91,5 @@ test "random scenes match a check of every pair of groups" (seed: u32) {
   }
 
   layout = Topology.new(roles, scene.group_of)
-  expect find_contacts(layout, cutoffs, scene.box, scene.positions) == expected
+  expect find_contacts(layout, cutoffs, :rectangular(scene.box), scene.positions) == expected
 }
