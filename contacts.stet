@@ -5,10 +5,12 @@
 
 must only panic explicitly
 
+import ./src/edges { BoxAngles, BoxEdges, BoxLengths }
 import ./src/episodes { Episode, Ledger, Total }
 import ./src/frame { Frame }
 import ./src/periodic { PeriodicBox }
 import ./src/problem { Problem }
+import ./src/skewed { SkewedBox }
 import ./src/space { BoxSize, Point }
 import ./src/topology { Role, Topology }
 import ./src/touching { Contact, Cutoffs }
@@ -74,7 +76,7 @@ export fn Tracker.new(roles: [Role], group_of_atom: [Int], settings: Settings) -
   }
 }
 
-// Opens the next frame, which has a box of its own, and returns its number. The first is 0.
+// Opens the next frame in a rectangular box of its own, and returns its number. The first is 0.
 export fn Tracker.begin_frame(edit self, box: BoxSize) -> Int fails Problem {
   claim succeeds == (old @phase is :between_frames and box.is_valid())
   claim if fails { identical(self, old self) } else { @frame.missing == @frame.positions.size }
@@ -83,11 +85,61 @@ export fn Tracker.begin_frame(edit self, box: BoxSize) -> Int fails Problem {
   }
 
   @check_between_frames()
-  if not box.is_valid() { fail :bad_box }
+  @open_frame(PeriodicBox.from_sides(box))
+}
 
-  @frame.clear()
-  @phase = :filling(:rectangular(box))
-  @ledger.frames
+// Like `begin_frame`, for a box of any shape. It's rectangular if the edges point along +x, +y and
+// +z, in that order, and otherwise it's skewed.
+export fn Tracker.begin_frame_with_edges(edit self, box: BoxEdges) -> Int fails Problem {
+  spec sides = BoxSize { x: box.a.x, y: box.b.y, z: box.c.z }
+  spec is_valid = if box.are_along_axes() {
+    sides.is_valid()
+  } else {
+    box.lengths().are_in_range() and not box.are_nearly_flat()
+  }
+
+  claim succeeds == (old @phase is :between_frames and is_valid)
+  claim if fails { identical(self, old self) } else { @frame.missing == @frame.positions.size }
+  claim if succeeds {
+    result == @ledger.history.size
+      and identical(
+        @phase,
+        Phase.filling(
+          if box.are_along_axes() { :rectangular(sides) } else { :skewed(SkewedBox.new(box)) }
+        ),
+      )
+  }
+
+  @check_between_frames()
+  @open_frame(PeriodicBox.from_edges(box))
+}
+
+// Like `begin_frame`, for a box of any shape. Edge a points along +x, b lies in the xy plane with
+// positive y, and c has positive z. It's rectangular if the angles are all exactly 90.
+export fn Tracker.begin_frame_with_angles(edit self, lengths: BoxLengths, angles: BoxAngles) -> Int
+    fails Problem {
+  spec sides = BoxSize { x: lengths.a, y: lengths.b, z: lengths.c }
+  spec box = BoxEdges.from_angles(lengths, angles)
+  spec is_valid = if angles.are_right() {
+    sides.is_valid()
+  } else {
+    lengths.are_in_range() and angles.make_a_box() and not box.are_nearly_flat()
+  }
+
+  claim succeeds == (old @phase is :between_frames and is_valid)
+  claim if fails { identical(self, old self) } else { @frame.missing == @frame.positions.size }
+  claim if succeeds {
+    result == @ledger.history.size
+      and identical(
+        @phase,
+        Phase.filling(
+          if angles.are_right() { :rectangular(sides) } else { :skewed(SkewedBox.new(box)) }
+        ),
+      )
+  }
+
+  @check_between_frames()
+  @open_frame(PeriodicBox.from_angles(lengths, angles))
 }
 
 // Adds the positions of atoms `first_atom`, `first_atom + 1` and so on to the open frame. Slices
@@ -110,7 +162,10 @@ export fn Tracker.push_slice(
       and stop <= @topology.group_of.size
       and not (old @frame.has_arrived)[first_atom..stop].has(true)
       and every point in positions {
-        point.x.is_finite() and point.y.is_finite() and point.z.is_finite()
+        point.x.is_finite()
+          and point.y.is_finite()
+          and point.z.is_finite()
+          and not (old @phase is :filling(given) and given.is_too_far(point))
       })
 
   claim if fails or is_just_completed { identical(self, old self) }
@@ -224,6 +279,14 @@ export fn Tracker.frames_completed(self) -> Int {
 
 // Says what a problem is, in English.
 export fn describe(refusal: Problem) -> Text { "{refusal}" }
+
+fn Tracker.open_frame(edit self, box: PeriodicBox) -> Int {
+  proved require box.is_valid()
+
+  @frame.clear()
+  @phase = :filling(box)
+  @ledger.frames
+}
 
 fn Tracker.check_between_frames(self) fails Problem {
   match @phase {

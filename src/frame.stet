@@ -37,7 +37,7 @@ pub fn Frame.add(edit self, box: PeriodicBox, first_atom: Int, slice: [Point]) f
     == (0 <= first_atom
       and stop <= @positions.size
       and not (old @has_arrived)[first_atom..stop].has(true)
-      and slice.all(point => point.is_finite()))
+      and slice.all(point => point.is_finite() and not box.is_too_far(point)))
   claim if fails { identical(self, old self) }
   claim if succeeds {
     identical(@positions, (old @positions)[..first_atom] + images + (old @positions)[stop..])
@@ -51,6 +51,10 @@ pub fn Frame.add(edit self, box: PeriodicBox, first_atom: Int, slice: [Point]) f
   if @has_arrived[first_atom..end].find(true) is some(at) { fail :repeated_atom(first_atom + at) }
   if slice.find_where(point => not point.is_finite()) is some(at) {
     fail :not_finite(first_atom + at)
+  }
+
+  if box is :skewed(skewed) and slice.find_where(point => skewed.is_too_far(point)) is some(at) {
+    fail :too_far(first_atom + at)
   }
 
   for at, point in slice { @positions[first_atom + at] = box.bring_near(point) }

@@ -15,6 +15,12 @@ pub type Problem =
   // The open frame still lacks this many atoms.
   | frame_incomplete(Int)
   | run_finished
+  // An edge of a skewed box isn't finite, or is too short or too long.
+  | bad_edge
+  | bad_angles
+  | flat_box
+  // This atom is over a million edges away, in a skewed box.
+  | too_far(Int)
 
 pub Problem is Shown {
   fn text(self) -> Text {
@@ -30,6 +36,13 @@ pub Problem is Shown {
       :frame_incomplete(missing) =>
         "the open frame still lacks {missing.with_noun("atom", "atoms")}"
       :run_finished => "the run has finished"
+      :bad_edge => "a skewed box's edges have to be finite, with lengths from 1e-15 to 1e15"
+      :bad_angles =>
+        "each angle has to be between 0 and 180 degrees and less than the sum of the others, "
+          + "and the three have to total less than 360"
+      :flat_box =>
+        "the box is nearly flat: its volume is under a thousandth of the product of its lengths"
+      :too_far(atom) => "atom {atom} is more than a million boxes away"
     }
   }
 }
