@@ -17,6 +17,9 @@
 
 namespace contacts {
 
+using BoxAngles = contacts_BoxAngles;
+using BoxEdges = contacts_BoxEdges;
+using BoxLengths = contacts_BoxLengths;
 using BoxSize = contacts_BoxSize;
 using Contact = contacts_Contact;
 using Episode = contacts_Episode;
@@ -80,9 +83,16 @@ class Tracker {
   }
 
   std::int64_t begin_frame(const BoxSize& box) {
-    auto result = contacts_Tracker_begin_frame(handle_.get(), &box);
-    if (result.kind == contacts_IntOrProblem_failed) throw Error(result.failed);
-    return result.ok;
+    return frame_number(contacts_Tracker_begin_frame(handle_.get(), &box));
+  }
+
+  // These aren't overloads, which would make `begin_frame({30, 30, 30})` ambiguous.
+  std::int64_t begin_frame_with_edges(const BoxEdges& box) {
+    return frame_number(contacts_Tracker_begin_frame_with_edges(handle_.get(), &box));
+  }
+
+  std::int64_t begin_frame_with_angles(const BoxLengths& lengths, const BoxAngles& angles) {
+    return frame_number(contacts_Tracker_begin_frame_with_angles(handle_.get(), &lengths, &angles));
   }
 
   [[nodiscard]] Progress push_slice(std::int64_t frame, std::int64_t first_atom,
@@ -108,6 +118,11 @@ class Tracker {
   std::int64_t frames_completed() const { return contacts_Tracker_frames_completed(handle_.get()); }
 
  private:
+  static std::int64_t frame_number(const contacts_IntOrProblem& result) {
+    if (result.kind == contacts_IntOrProblem_failed) throw Error(result.failed);
+    return result.ok;
+  }
+
   struct Deleter {
     void operator()(contacts_Tracker* tracker) const {
       contacts_drop_Tracker(tracker);

@@ -4,6 +4,7 @@
 #include <cmath>
 #include <map>
 #include <mutex>
+#include <optional>
 #include <random>
 #include <thread>
 #include <tuple>
@@ -21,6 +22,7 @@ using Key = std::tuple<int64_t, int64_t, Kind>;
 struct Frame {
   BoxSize box;
   std::vector<Point> positions;
+  std::optional<BoxEdges> edges{};  // If there are any, they replace `box`.
 };
 
 struct Run {
@@ -58,6 +60,19 @@ Run random_run(std::mt19937& random, double divisions) {
   return run;
 }
 
+// Tilts the box of most frames, each in its own way, by up to three times its width.
+void skew(Run& run, std::mt19937& random) {
+  auto tilt = [&](double side) { return side * (6.0 * random() / random.max() - 3); };
+  for (Frame& frame : run.frames) {
+    auto [x, y, z] = frame.box;
+    if (random() % 4 > 0) frame.edges = {{x, 0, 0}, {tilt(x), y, 0}, {tilt(x), tilt(y), z}};
+  }
+
+  // Rounding may decide a tie in a skewed box, so the cutoffs are moved off the atoms' spacing.
+  run.settings.cutoffs.direct += 1e-6;
+  run.settings.cutoffs.bridge -= 1e-6;
+}
+
 // Takes an offset along one side of the box, and returns the offset to the nearest image.
 using NearestImage = double (*)(double offset, double side);
 
@@ -78,14 +93,29 @@ double distance_squared(const BoxSize& box, const Point& a, const Point& b, Near
   return x * x + y * y + z * z;
 }
 
+// Tries every row of images that comes within 1, which is more than either cutoff.
+double distance_squared(const BoxEdges& box, const Point& a, const Point& b, NearestImage nearest) {
+  double least = INFINITY, z = a.z - b.z;
+  for (double k = std::ceil((-1 - z) / box.c.z); z + k * box.c.z <= 1; ++k) {
+    double y = a.y - b.y + k * box.c.y;
+    for (double j = std::ceil((-1 - y) / box.b.y); y + j * box.b.y <= 1; ++j) {
+      Point image{nearest(a.x - b.x + k * box.c.x + j * box.b.x, box.a.x), y + j * box.b.y,
+                  z + k * box.c.z};
+      least = std::min(least, image.x * image.x + image.y * image.y + image.z * image.z);
+    }
+  }
+  return least;
+}
+
 std::vector<Key> reference_contacts(const Run& run, const Frame& frame, NearestImage nearest) {
   std::size_t groups = run.roles.size();
   std::vector<std::vector<double>> closest(groups, std::vector<double>(groups, INFINITY));
   for (std::size_t a = 0; a < frame.positions.size(); ++a) {
     for (std::size_t b = 0; b < frame.positions.size(); ++b) {
       double& best = closest[run.group_of_atom[a]][run.group_of_atom[b]];
-      best = std::min(best,
-                      distance_squared(frame.box, frame.positions[a], frame.positions[b], nearest));
+      const Point &from = frame.positions[a], &to = frame.positions[b];
+      best = std::min(best, frame.edges ? distance_squared(*frame.edges, from, to, nearest)
+                                        : distance_squared(frame.box, from, to, nearest));
     }
   }
 
@@ -159,7 +189,8 @@ Report tracked_report(const Run& run, std::size_t slice_size, std::size_t thread
   Tracker tracker(run.roles, run.group_of_atom, run.settings);
   std::mutex mutex;
   for (const Frame& frame : run.frames) {
-    int64_t number = tracker.begin_frame(frame.box);
+    int64_t number =
+        frame.edges ? tracker.begin_frame_with_edges(*frame.edges) : tracker.begin_frame(frame.box);
     int64_t missing = frame.positions.size();
     auto push_from = [&](std::size_t atom) {
       for (; atom < frame.positions.size(); atom += thread_count * slice_size) {
@@ -185,11 +216,13 @@ Report tracked_report(const Run& run, std::size_t slice_size, std::size_t thread
   return report;
 }
 
-void test_random_runs_match_the_reference(double divisions, NearestImage nearest) {
+void test_random_runs_match_the_reference(double divisions, NearestImage nearest,
+                                          bool is_skewed = false) {
   std::map<Kind, int> episodes_by_kind;
   for (unsigned seed = 0; seed < 300; ++seed) {
     std::mt19937 random(seed);
     Run run = random_run(random, divisions);
+    if (is_skewed) skew(run, random);
     Report expected = reference_report(run, nearest);
     Report found = tracked_report(run, 1 + random() % 80, 1 + seed % 3);
     CHECK(found.episodes == expected.episodes);
@@ -243,11 +276,37 @@ void test_a_tracker_survives_refusals_and_a_move() {
   CHECK(moved.frames_completed() == 1);
 }
 
+void test_skewed_refusals_say_why() {
+  Tracker tracker({contacts_Role_ligand, contacts_Role_protein}, {0, 1}, {{4, 3.5}, 3});
+  auto with_edge = [&](Point c) {
+    return refusal([&] { tracker.begin_frame_with_edges({{20, 0, 0}, {10, 20, 0}, c}); });
+  };
+
+  CHECK(with_edge({0, 0, 1e16}) ==
+        "a skewed box's edges have to be finite, with lengths from 1e-15 to 1e15");
+  CHECK(with_edge({20, 0, 0.01}) ==
+        "the box is nearly flat: its volume is under a thousandth of the product of its lengths");
+  CHECK(refusal([&] { tracker.begin_frame_with_angles({20, 20, 20}, {30, 30, 90}); }) ==
+        "each angle has to be between 0 and 180 degrees and less than the sum of the others, "
+        "and the three have to total less than 360");
+
+  const Point good[] = {{0, 0, 1}, {20, 0, 33}}, distant[] = {{0, 0, 1}, {0, 0, 1e9}};
+  CHECK(tracker.begin_frame_with_angles({20, 30, 40}, {90, 60, 90}) == 0);
+  CHECK(refusal([&] { return tracker.push_slice(0, 0, distant, 2); }) ==
+        "atom 1 is more than a million boxes away");
+  CHECK(tracker.push_slice(0, 0, good, 2).missing_atoms == 0 && tracker.totals().size() == 2);
+}
+
+// Callers may have stored these numbers, so new reasons go at the end.
+static_assert(contacts_Problem_run_finished == 9);
+
 }  // namespace
 
 int main() {
   test_random_runs_match_the_reference(8, nearest_by_search);  // Eighths never round.
   test_random_runs_match_the_reference(10, nearest_by_formula);
+  test_random_runs_match_the_reference(8, nearest_by_formula, /*is_skewed=*/true);
+  test_skewed_refusals_say_why();
   test_bad_groups_are_refused();
   test_a_tracker_survives_refusals_and_a_move();
 }
