@@ -4,6 +4,7 @@
 // as in a wall, with each row and each layer shifted along. Atoms are turned to that direction and
 // moved into the brick once, so that a pair only has to try the bricks nearby.
 
+import hint
 import ./edges { BoxEdges }
 import ./space { Point }
 
@@ -109,6 +110,7 @@ pub fn Brick.image(self, point: Point, i: F64, j: F64, k: F64) -> Point {
 
 // The direct distance check, between `b` and the nearest image of `a`. Place both first.
 pub fn Brick.is_within(self, a: Point, b: Point, cutoff: F64) -> Bool {
+  hint.no_inline()  // Inside the grid's loop, this would slow rectangular boxes too.
   limit = cutoff * cutoff
   steps.any(k => {
     z = @image(a, 0.0, 0.0, k).z - b.z

@@ -25,9 +25,8 @@ fn BrickGrid.cell_of(self, point: Point) -> Cell {
   (@layer_of(point.x), @layer_of(point.y), @layer_of(point.z))
 }
 
-// This rounds toward 0, so the middle layer is a double one. It only has to keep points in order.
 fn BrickGrid.layer_of(self, coordinate: F64) -> Layer {
-  (coordinate * @inverse_reach).to_int_clamped(-last_layer, last_layer)
+  (coordinate * @inverse_reach).floor().to_int_clamped(-last_layer, last_layer)
 }
 
 // Returns the cells in which an atom could be close to an image of the point, once each.
@@ -41,6 +40,7 @@ fn BrickGrid.cells_around(self, point: Point) -> List<Cell> {
       if ys.is_empty() { continue }
       for i in steps {
         xs = @layers_around(@brick.image(point, i, j, k).x, @extent.x)
+        if xs.is_empty() { continue }
         cells.append(block(xs, ys, zs).filter(cell => not cells.has(cell)))
       }
     }

@@ -115,8 +115,13 @@ fn extent(positions: [Point], atoms: [Size]) -> Point {
   largest
 }
 
+// This runs for every atom, and `max` takes several times as long, since it looks out for NaN.
 fn larger(a: Point, b: Point) -> Point {
-  Point { x: max(a.x, b.x), y: max(a.y, b.y), z: max(a.z, b.z) }
+  Point {
+    x: if b.x > a.x { b.x } else { a.x },
+    y: if b.y > a.y { b.y } else { a.y },
+    z: if b.z > a.z { b.z } else { a.z },
+  }
 }
 
 type Grid = rectangular(BoxGrid) | skewed(BrickGrid)

@@ -181,7 +181,7 @@ test "rounding loses no pair that's a cutoff apart in a skewed box" {
 test "a cell is listed once, even where many images of an atom are near it" {
   grid = BrickGrid.new(Brick.new(staggered), 9.0, at(10, 10, 10))
   cells = grid.cells_around(at(4, 4, 4))
-  expect cells.size == 27 and Set.of(cells).size == 27
+  expect cells.size == 4 * 4 * 4 and Set.of(cells).size == cells.size
 }
 
 test "distant atoms in a skewed box aren't measured, whatever its edges, even vast ones" (

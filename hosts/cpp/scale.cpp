@@ -1,9 +1,11 @@
-// Checks that memory doesn't grow with the length of a run, and times systems of realistic sizes.
+// Checks that memory doesn't grow with the length of a run, and times systems of realistic sizes
+// and shapes.
 #include <sys/resource.h>
 
 #include <algorithm>
 #include <chrono>
 #include <cmath>
+#include <optional>
 #include <random>
 
 #include "check.hpp"
@@ -14,6 +16,19 @@ using std::int64_t;
 
 namespace {
 
+Point operator+(Point p, Point q) { return {p.x + q.x, p.y + q.y, p.z + q.z}; }
+Point operator*(double factor, Point p) { return {factor * p.x, factor * p.y, factor * p.z}; }
+
+BoxEdges with_unit_volume(Point a, Point b, Point c) {
+  double scale = 1 / std::cbrt(a.x * (b.y * c.z - b.z * c.y) + a.y * (b.z * c.x - b.x * c.z) +
+                               a.z * (b.x * c.y - b.y * c.x));
+  return {scale * a, scale * b, scale * c};
+}
+
+const BoxEdges octahedron = with_unit_volume({-1, 1, 1}, {1, -1, 1}, {1, 1, -1});
+const BoxEdges dodecahedron = with_unit_volume({0, 1, 1}, {1, 0, 1}, {1, 1, 0});
+const BoxEdges hexagonal_prism = with_unit_volume({1, -1, 0}, {1, 0, -1}, {1, 1, 1});
+
 // Molecules that are scattered at the density of water, 0.1 atoms to the cubic angstrom.
 struct System {
   double side;
@@ -21,12 +36,17 @@ struct System {
   std::vector<int64_t> group_of_atom;
   std::vector<Point> positions;
   int ligand_atoms;
+  std::optional<BoxEdges> edges;
 
-  System(int atoms, int ligands) : side(std::cbrt(atoms / 0.1)), ligand_atoms(50 * ligands) {
+  // The box is a cube, or else has this shape and the cube's volume.
+  System(int atoms, int ligands, std::optional<BoxEdges> shape = {})
+      : side(std::cbrt(atoms / 0.1)), ligand_atoms(50 * ligands) {
+    if (shape) edges = {side * shape->a, side * shape->b, side * shape->c};
     std::mt19937 random(1);
     auto up_to = [&](double limit) { return limit * random() / random.max(); };
     auto add_group = [&](Role role, int size, double width) {
       Point at{up_to(side), up_to(side), up_to(side)};
+      if (shape) at = at.x * shape->a + at.y * shape->b + at.z * shape->c;
       for (int atom = 0; atom < size; ++atom) {
         group_of_atom.push_back(roles.size());
         positions.push_back({at.x + up_to(width), at.y + up_to(width), at.z + up_to(width)});
@@ -51,7 +71,8 @@ double run(System system, int frames) {
   auto start = std::chrono::steady_clock::now();
   for (int step = 0; step < frames; ++step) {
     for (int atom = 0; atom < system.ligand_atoms; ++atom) system.positions[atom].x += 0.5;
-    int64_t frame = tracker.begin_frame({system.side, system.side, system.side});
+    int64_t frame = system.edges ? tracker.begin_frame_with_edges(*system.edges)
+                                 : tracker.begin_frame({system.side, system.side, system.side});
     for (std::size_t atom = 0; atom < system.positions.size(); atom += 4096) {
       std::size_t size = std::min<std::size_t>(4096, system.positions.size() - atom);
       count(tracker.push_slice(frame, atom, &system.positions[atom], size).episodes);
@@ -60,7 +81,8 @@ double run(System system, int frames) {
   std::chrono::duration<double, std::milli> elapsed = std::chrono::steady_clock::now() - start;
 
   count(tracker.finish());
-  for (const Total& total : tracker.totals()) in_totals += total.frames;
+  std::vector<Total> totals = tracker.totals();
+  for (const Total& total : totals) in_totals += total.frames;
   CHECK(in_totals > 0 && in_episodes == in_totals);
   return elapsed.count() / frames;
 }
@@ -77,6 +99,32 @@ void time_system(int atoms, int ligands, int frames) {
               milliseconds, peak_kilobytes() / 1024);
 }
 
+// The two take turns until the limit is met, so that a busy moment on the machine can't fail this.
+void compare_with_cube(const char* name, const System& skewed, const System& cube, int frames) {
+  double ratio = INFINITY;
+  for (int turn = 0; turn < 5 && ratio > 3; ++turn) ratio = run(skewed, frames) / run(cube, frames);
+  std::printf("  %-40s %4.1f times a cube's\n", name, ratio);
+  CHECK(ratio <= 3);
+}
+
+void time_skewed_boxes(int atoms, int ligands, int frames) {
+  std::printf("%8d atoms, %3d ligands:\n", atoms, ligands);
+  System cube(atoms, ligands);
+  for (auto [name, shape] : {std::pair{"octahedron", octahedron}, {"dodecahedron", dodecahedron}}) {
+    System system(atoms, ligands, shape);
+    compare_with_cube(name, system, cube, frames);
+
+    auto [a, b, c] = *system.edges;
+    system.edges = {c + 20 * b + -7 * a, b + 25 * a, a};
+    for (Point& position : system.positions) position = position + 900'000 * system.edges->a;
+    compare_with_cube("  with steep edges and distant atoms", system, cube, frames);
+  }
+
+  System slab(atoms, ligands, hexagonal_prism);
+  slab.edges->c = {5e14, 5e14, 5e14};
+  compare_with_cube("a vast edge", slab, cube, frames);
+}
+
 }  // namespace
 
 int main() {
@@ -89,4 +137,9 @@ int main() {
   time_system(100'000, 1, 200);
   time_system(100'000, 100, 10);
   time_system(1'000'000, 1, 20);
+
+  time_skewed_boxes(100'000, 1, 40);
+  time_skewed_boxes(100'000, 100, 4);
+  time_skewed_boxes(1'000'000, 1, 4);
+  time_skewed_boxes(1'000'000, 100, 2);
 }
