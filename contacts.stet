@@ -173,15 +173,17 @@ export fn Tracker.push_slice(
 
   // The slice's atoms arrive at images of these positions, and the others are left alone.
   claim if succeeds and old @phase is :filling(given) {
-    identical(
-      @frame.positions,
-      (old @frame.positions)[..first_atom]
-        + positions.map(point => given.bring_near(point))
-        + (old @frame.positions)[stop..],
-    )
-      and every atom, arrived in @frame.has_arrived {
-        arrived == ((old @frame.has_arrived)[atom] or first_atom <= atom < stop)
+    every atom, position in @frame.positions {
+      if first_atom <= atom < stop {
+        identical(
+          position,
+          given.kept_image(positions[atom - first_atom], @topology.is_ignored[atom]),
+        ) and @frame.has_arrived[atom]
+      } else {
+        identical(position, (old @frame.positions)[atom])
+          and @frame.has_arrived[atom] == (old @frame.has_arrived)[atom]
       }
+    }
   }
 
   // The frame stays open, in the same box, for as long as atoms are missing.
@@ -236,7 +238,7 @@ export fn Tracker.push_slice(
     :finished => fail :run_finished
   }
 
-  @frame.add(box, first_atom, positions)
+  @frame.add(box, @topology.is_ignored, first_atom, positions)
   if @frame.missing > 0 {
     return Progress { missing_atoms: @frame.missing, episodes: [] }
   }

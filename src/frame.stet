@@ -5,7 +5,7 @@ import ./problem { Problem }
 import ./space { Point }
 
 pub type Frame {
-  // These have been brought near the box. An atom that hasn't arrived has a stale position.
+  // These are the images that the box keeps. An atom that hasn't arrived has a stale position.
   pub readonly positions: List<Point>,
   pub readonly has_arrived: List<Bool>,
   pub readonly missing: Int,
@@ -29,9 +29,11 @@ pub fn Frame.clear(edit self) {
   @missing = @has_arrived.size
 }
 
-pub fn Frame.add(edit self, box: PeriodicBox, first_atom: Int, slice: [Point]) fails Problem {
+pub fn Frame.add(edit self, box: PeriodicBox, is_ignored: [Bool], first_atom: Int, slice: [Point])
+    fails Problem {
+  proved require is_ignored.size == @positions.size
+
   spec stop = first_atom + slice.size
-  spec images = slice.map(point => box.bring_near(point))
 
   claim succeeds
     == (0 <= first_atom
@@ -40,10 +42,22 @@ pub fn Frame.add(edit self, box: PeriodicBox, first_atom: Int, slice: [Point]) f
       and slice.all(point => point.is_finite() and not box.is_too_far(point)))
   claim if fails { identical(self, old self) }
   claim if succeeds {
-    identical(@positions, (old @positions)[..first_atom] + images + (old @positions)[stop..])
-      and every atom, arrived in @has_arrived {
-        arrived == ((old @has_arrived)[atom] or first_atom <= atom < stop)
-      }
+    @positions.size == old @positions.size and every atom, position in @positions {
+      identical(
+        position,
+        if first_atom <= atom < stop {
+          box.kept_image(slice[atom - first_atom], is_ignored[atom])
+        } else {
+          (old @positions)[atom]
+        },
+      )
+    }
+  }
+
+  claim if succeeds {
+    every atom, arrived in @has_arrived {
+      arrived == ((old @has_arrived)[atom] or first_atom <= atom < stop)
+    }
   }
 
   if not 0 <= first_atom <= @positions.size - slice.size { fail :slice_out_of_range }
@@ -53,11 +67,22 @@ pub fn Frame.add(edit self, box: PeriodicBox, first_atom: Int, slice: [Point]) f
     fail :not_finite(first_atom + at)
   }
 
-  if box is :skewed(skewed) and slice.find_where(point => skewed.is_too_far(point)) is some(at) {
-    fail :too_far(first_atom + at)
+  match box {
+    :rectangular(size) => {
+      for at, point in slice { @positions[first_atom + at] = size.bring_near(point) }
+    }
+    :skewed(skewed) => {
+      if slice.find_where(point => skewed.is_too_far(point)) is some(at) {
+        fail :too_far(first_atom + at)
+      }
+
+      for at, point in slice {
+        atom = first_atom + at
+        @positions[atom] = if is_ignored[atom] { point } else { skewed.bring_near(point) }
+      }
+    }
   }
 
-  for at, point in slice { @positions[first_atom + at] = box.bring_near(point) }
   @has_arrived[first_atom..end].fill(true)
   @missing -= slice.size
 }

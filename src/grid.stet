@@ -107,10 +107,7 @@ fn extent(positions: [Point], atoms: [Size]) -> Point {
   claim every atom in atoms { is_bounded(positions[atom], result) }
 
   var largest = Point { x: 0.0, y: 0.0, z: 0.0 }
-  for atom in atoms {
-    point = positions[atom]
-    largest = larger(largest, Point { x: point.x.abs(), y: point.y.abs(), z: point.z.abs() })
-  }
+  for atom in atoms { largest = larger(largest, positions[atom].abs()) }
 
   largest
 }

@@ -155,27 +155,27 @@ test "random atoms in a skewed box match a direct check, in any unit" (seed: u32
   var rng = random.new(seed)
   unit = each(1.0e-15, 1.0, 1.0e13)
   BoxEdges { a, b, c } = whole_box(edit rng)
-  box = PeriodicBox.skewed(SkewedBox.new(BoxEdges { a: a * unit, b: b * unit, c: c * unit }))
+  box = SkewedBox.new(BoxEdges { a: a * unit, b: b * unit, c: c * unit })
   positions = List.filled_by(40, _ => {
     box.bring_near(at(rng.normal(), rng.normal(), rng.normal()) * 50.0 * unit)
   })
 
-  check_any_box(box, positions, 10, unit * (0.1 + 5.0 * rng.float()))
+  check_any_box(:skewed(box), positions, 10, unit * (0.1 + 5.0 * rng.float()))
 }
 
 test "in a skewed box, a tiny cutoff only joins atoms that coincide, and a vast one joins all" {
   (cutoff, pairs) = each((1.5e-154, 1), (1.0e-15, 1), (1.0e15, 3), (1.3e154, 3))
-  box = PeriodicBox.skewed(SkewedBox.new(staggered))
-  expect check_any_box(box, along(:y, [3.0, 3.0, 3.001, -7.0]), 1, cutoff) == pairs
+  box = SkewedBox.new(staggered)
+  expect check_any_box(:skewed(box), along(:y, [3.0, 3.0, 3.001, -7.0]), 1, cutoff) == pairs
 }
 
 test "rounding loses no pair that's a cutoff apart in a skewed box" {
   cutoff = each(0.35, 1.0, 2.5)
-  box = PeriodicBox.skewed(SkewedBox.new(staggered))
+  box = SkewedBox.new(staggered)
   start = each(-10.0, -4.0 * cutoff, -4.0 * reach_of(cutoff), 10.0 - 4.0 * cutoff)
   points = along(each(Direction.all), around_borders(start, cutoff, 8))
   positions = points.map(point => box.bring_near(point))
-  expect check_any_box(box, positions + positions, points.size, cutoff) > 0
+  expect check_any_box(:skewed(box), positions + positions, points.size, cutoff) > 0
 }
 
 test "a cell is listed once, even where many images of an atom are near it" {
@@ -191,10 +191,10 @@ test "distant atoms in a skewed box aren't measured, whatever its edges, even va
   upward = at(0, 0.6, 0.8)
   height = each(100.0, 1.0e9, 9.0e14)
   given = BoxEdges { a: at(100, 0, 0), b: at(50, 80, -60), c: upward * height }
-  box = PeriodicBox.skewed(SkewedBox.new(other_edges(edit rng, given)))
+  box = SkewedBox.new(other_edges(edit rng, given))
 
   a = given.a * rng.float() + given.b * rng.float() + given.c * rng.float().powi(20)
   direction = at(rng.normal(), rng.normal(), rng.normal())
   b = a + direction * (30.0 / direction.length())
-  expect not is_measured(box, box.bring_near(a), box.bring_near(b), 4.0)
+  expect not is_measured(:skewed(box), box.bring_near(a), box.bring_near(b), 4.0)
 }

@@ -47,11 +47,12 @@ pub spec fn PeriodicBox.is_too_far(self, point: Point) -> Bool {
   self is :skewed(box) and box.is_too_far(point)
 }
 
-// Returns the image of the point that's measured. A skewed box also turns it to the brick's axes.
-pub fn PeriodicBox.bring_near(self, point: Point) -> Point {
+// The image of an atom that a frame keeps. Bringing one into a skewed box takes several times as
+// long as storing it, so that's skipped for an atom that will never be measured.
+pub spec fn PeriodicBox.kept_image(self, point: Point, is_ignored: Bool) -> Point {
   match self {
     :rectangular(size) => size.bring_near(point)
-    :skewed(box) => box.bring_near(point)
+    :skewed(box) => if is_ignored { point } else { box.bring_near(point) }
   }
 }
 

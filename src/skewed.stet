@@ -11,6 +11,8 @@ pub type SkewedBox {
   edges: BoxEdges,
   // If a position is ua + vb + wc, its dot products with these are u, v and w.
   reciprocals: [Point; 3],
+  // The most that u, v and w change in all, for each unit that a position moves along each axis.
+  boxes_per_unit: Point,
   pub readonly brick: Brick,
 }
 
@@ -18,13 +20,11 @@ pub type SkewedBox {
 pub fn SkewedBox.new(given: BoxEdges) -> SkewedBox {
   BoxEdges { a, b, c } = given
   volume = given.signed_volume()
+  (u, v, w) = (exact_cross(b, c) / volume, exact_cross(c, a) / volume, exact_cross(a, b) / volume)
   SkewedBox {
     edges: given,
-    reciprocals: [
-      exact_cross(b, c) / volume,
-      exact_cross(c, a) / volume,
-      exact_cross(a, b) / volume,
-    ],
+    reciprocals: [u, v, w],
+    boxes_per_unit: u.abs() + v.abs() + w.abs(),
     brick: Brick.new(given),
   }
 }
@@ -41,14 +41,13 @@ const max_boxes = 1e6
 
 // The point is ua + vb + wc, with u, v or w beyond `max_boxes` either way.
 pub fn SkewedBox.is_too_far(self, point: Point) -> Bool {
-  not @reciprocals.all(reciprocal => is_surely_near(point, reciprocal))
-    and not is_exactly_near(@edges, point)
-}
+  at_most = point.abs().dot(@boxes_per_unit)
+  if at_most <= max_boxes / 2.0 { return false }
 
-// Far along a vast edge, the terms for a short one cancel, and their rounding can dwarf the sum.
-fn is_surely_near(point: Point, reciprocal: Point) -> Bool {
-  (x, y, z) = (point.x * reciprocal.x, point.y * reciprocal.y, point.z * reciprocal.z)
-  (x + y + z).abs() + 1e-15 * (x.abs() + y.abs() + z.abs()) <= max_boxes
+  // Far along a vast edge, the terms for a short one cancel, and their rounding can dwarf the sum.
+  sure_limit = max_boxes - 1e-15 * at_most
+  if @reciprocals.all(reciprocal => point.dot(reciprocal).abs() <= sure_limit) { return false }
+  not is_exactly_near(@edges, point)
 }
 
 // This is Cramer's rule. It's slow, so it's kept for the points that are in doubt.

@@ -10,6 +10,8 @@ pub data BoxSize { x: F64, y: F64, z: F64 }
 
 pub fn Point.is_finite(self) -> Bool { @x.is_finite() and @y.is_finite() and @z.is_finite() }
 
+pub fn Point.abs(self) -> Point { Point { x: @x.abs(), y: @y.abs(), z: @z.abs() } }
+
 pub fn Point.dot(self, other: Point) -> F64 { @x * other.x + @y * other.y + @z * other.z }
 
 pub fn Point.cross(self, other: Point) -> Point {

@@ -19,12 +19,15 @@ pub type Topology {
   pub readonly protein_atoms: List<Size>,
   // These are sorted by group, so that a molecule's atoms can be found by bisection.
   pub readonly water_atoms: List<Size>,
+  pub readonly is_ignored: List<Bool>,
   // Each group's role. Only the claims see this.
   pub readonly roles: ProofOnly<List<Role>>,
 }
   claim lists_role(@ligand_atoms, @roles, @group_of, :ligand)
   claim lists_role(@protein_atoms, @roles, @group_of, :protein)
   claim lists_role(@water_atoms, @roles, @group_of, :water)
+  claim @is_ignored.size == @group_of.size
+  claim every atom, group in @group_of { @is_ignored[atom] == (@roles.get(group) == Role.ignored) }
   claim every j in 0..@water_atoms.size {
     every i in 0..j { @group_of[@water_atoms[i]] <= @group_of[@water_atoms[j]] }
   }
@@ -60,7 +63,15 @@ pub fn Topology.new(roles: [Role], group_of: [Int]) -> Topology fails Problem {
   }
 
   water_atoms.sort_by_int(atom => group_of[atom])
-  Topology { group_of, ligand_atoms, protein_atoms, water_atoms, roles: proof_only(roles) }
+  is_ignored = group_of.map(group => roles[group] is :ignored)
+  Topology {
+    group_of,
+    ligand_atoms,
+    protein_atoms,
+    water_atoms,
+    is_ignored,
+    roles: proof_only(roles),
+  }
 }
 
 pub fn Topology.atoms_of_water(self, group: Int) -> [Size] {

@@ -81,7 +81,8 @@ pub fn find_contacts(
   spec frame = snapshot(topology, cutoffs, box, positions)
   claim every contact: Contact { result.has(contact) == frame.has(contact) }
 
-  Topology { group_of, ligand_atoms, protein_atoms, water_atoms, roles: _ } = topology
+  Topology { group_of, ligand_atoms, protein_atoms, water_atoms, is_ignored: _, roles: _ } =
+    topology
   direct = grid.close_groups(box, positions, group_of, ligand_atoms, protein_atoms, cutoffs.direct)
   prove frame.has_pairs(direct, :ligand, :protein, cutoffs.direct)
 

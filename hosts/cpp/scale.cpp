@@ -123,6 +123,11 @@ void time_skewed_boxes(int atoms, int ligands, int frames) {
   System slab(atoms, ligands, hexagonal_prism);
   slab.edges->c = {5e14, 5e14, 5e14};
   compare_with_cube("a vast edge", slab, cube, frames);
+
+  for (auto* roles : {&slab.roles, &cube.roles}) {
+    std::replace(roles->begin(), roles->end(), contacts_Role_water, contacts_Role_ignored);
+  }
+  compare_with_cube("  with the water ignored", slab, cube, frames);
 }
 
 }  // namespace
