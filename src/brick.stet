@@ -108,8 +108,28 @@ pub fn Brick.image(self, point: Point, i: F64, j: F64, k: F64) -> Point {
   }
 }
 
+pub spec fn Brick.is_image_within(
+  self,
+  a: Point,
+  i: F64,
+  j: F64,
+  k: F64,
+  b: Point,
+  cutoff: F64,
+) -> Bool {
+  offset = @image(a, i, j, k) - b
+  offset.dot(offset) <= cutoff * cutoff
+}
+
 // The direct distance check, between `b` and the nearest image of `a`. Place both first.
 pub fn Brick.is_within(self, a: Point, b: Point, cutoff: F64) -> Bool {
+  // Skipping the layers and rows that are out of reach loses nothing.
+  claim result == any k in steps {
+    any j in steps {
+      any i in steps { @is_image_within(a, i, j, k, b, cutoff) }
+    }
+  }
+
   hint.no_inline()  // Inside the grid's loop, this would slow rectangular boxes too.
   limit = cutoff * cutoff
   steps.any(k => {

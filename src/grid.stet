@@ -58,9 +58,7 @@ pub fn close_groups(
     prove every atom in few {
       if are_close(box, positions, atom, other, cutoff) { is_listed(candidates, cell, atom) }
     } by {
-      if box is :rectangular(size) {
-        close_cells_touch(size, cutoff, largest, positions[atom], position)
-      }
+      close_points_are_around(box, cutoff, largest, positions[atom], position)
     }
 
     nearby = candidates.get(cell) else continue
@@ -105,6 +103,7 @@ spec fn is_bounded(point: Point, limit: Point) -> Bool {
 fn extent(positions: [Point], atoms: [Size]) -> Point {
   proved require every atom in atoms { atom < positions.size }
   claim every atom in atoms { is_bounded(positions[atom], result) }
+  claim result.x >= 0.0 and result.y >= 0.0 and result.z >= 0.0
 
   var largest = Point { x: 0.0, y: 0.0, z: 0.0 }
   for atom in atoms { largest = larger(largest, positions[atom].abs()) }
@@ -142,7 +141,7 @@ spec fn Grid.is_around(self, point: Point, cell: Cell) -> Bool {
   opaque
   match self {
     :rectangular(grid) => grid.is_around(point, cell)
-    :skewed(grid) => grid.cells_around(point).has(cell)
+    :skewed(grid) => grid.is_around(point, cell)
   }
 }
 
@@ -152,6 +151,18 @@ fn Grid.cells_around(self, point: Point) -> List<Cell> {
   match self {
     :rectangular(grid) => grid.cells_around(point)
     :skewed(grid) => grid.cells_around(point)
+  }
+}
+
+proof fn close_points_are_around(box: PeriodicBox, cutoff: F64, extent: Point, a: Point, b: Point) {
+  require is_bounded(a, extent), is_bounded(b, extent), box.is_within(a, b, cutoff)
+
+  spec grid = Grid.new(box, cutoff, extent)
+  claim grid.is_around(a, grid.cell_of(b))
+
+  match box {
+    :rectangular(size) => close_cells_touch(size, cutoff, extent, a, b)
+    :skewed(skewed) => close_images_reach(skewed.brick, cutoff, extent, a, b)
   }
 }
 

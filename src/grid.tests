@@ -172,7 +172,7 @@ test "in a skewed box, a tiny cutoff only joins atoms that coincide, and a vast 
 test "rounding loses no pair that's a cutoff apart in a skewed box" {
   cutoff = each(0.35, 1.0, 2.5)
   box = SkewedBox.new(staggered)
-  start = each(-10.0, -4.0 * cutoff, -4.0 * reach_of(cutoff), 10.0 - 4.0 * cutoff)
+  start = each(-10.0, -4.0 * cutoff, -4.0 * OpenAxis.new(cutoff, 10.0).reach, 10.0 - 4.0 * cutoff)
   points = along(each(Direction.all), around_borders(start, cutoff, 8))
   positions = points.map(point => box.bring_near(point))
   expect check_any_box(:skewed(box), positions + positions, points.size, cutoff) > 0
