@@ -1,3 +1,4 @@
+import math
 import random
 import ./samples { at, other_edges, staggered, whole_box, whole_point }
 
@@ -53,4 +54,69 @@ test "whole boxes come off exactly, even where their product would round" {
   box = SkewedBox.new(BoxEdges { ..staggered, c: at(0, 0, edge) })
   z = edge * 999_999.0 + 5.0
   expect box.bring_near(at(1, 2, z)) == at(1, 2, z % edge)
+}
+
+// Returns the length of `to - from`, less these numbers of edges. Only the last steps round.
+fn true_distance(box: BoxEdges, from: Point, to: Point, boxes: Point) -> F64 {
+  BoxEdges { a, b, c } = box
+  weights = [1.0, -1.0, -boxes.x, -boxes.y, -boxes.z]
+  at(
+    math.exact_dot(weights, [to.x, from.x, a.x, b.x, c.x]),
+    math.exact_dot(weights, [to.y, from.y, a.y, b.y, c.y]),
+    math.exact_dot(weights, [to.z, from.z, a.z, b.z, c.z]),
+  ).length()
+}
+
+fn any_direction(edit rng: random.Rng) -> Point {
+  point = at(rng.normal(), rng.normal(), rng.normal())
+  point / point.length()
+}
+
+// Measures from an image of `start` to an image of a point beside it. Both may be far out.
+fn check_rounding(edit rng: random.Rng, given: BoxEdges, start: Point, tolerance: F64) {
+  box = SkewedBox.new(given)
+  thinnest = 1.0 / box.reciprocals.sum(reciprocal => reciprocal.length())
+  limit = [0, 3, 990_000][rng.below(3)]
+  (out, back) = (whole_point(edit rng, limit), whole_point(edit rng, limit))
+  from = start + given.position(out.x, out.y, out.z)
+  to = start + any_direction(edit rng) * (thinnest / 4.0) + given.position(back.x, back.y, back.z)
+  distance = true_distance(given, from, to, back - out)
+
+  (a, b) = (box.bring_near(from), box.bring_near(to))
+  expect box.brick.is_within(a, b, distance + tolerance)
+
+  // Far out, `to` may have been rounded so much that another of its images is nearer.
+  if tolerance < distance < thinnest / 2.0 {
+    expect not box.brick.is_within(a, b, distance - tolerance)
+  }
+}
+
+test "rounding only decides a pair that's within 1e-12 of the longest edge of a cutoff" (
+  seed: u32,
+) {
+  var rng = random.new(seed)
+  for _ in 0..50 {
+    spread = [0.0, 3.0, 28.0][rng.below(3)]
+    drawn =
+      List.filled_by(3, _ => any_direction(edit rng) * F64(10).pow(spread * (rng.float() - 0.5)))
+    given = other_edges(edit rng, BoxEdges { a: drawn[0], b: drawn[1], c: drawn[2] })
+    if given.are_nearly_flat() or not given.lengths().are_in_range() { continue }
+
+    // At half an edge, the two points are brought in from opposite faces.
+    Point { x: u, y: v, z: w } = whole_point(edit rng, 4) / 4.0
+    longest = max(given.a.length(), max(given.b.length(), given.c.length()))
+    check_rounding(edit rng, given, given.position(u, v, w), 1e-12 * longest)
+  }
+}
+
+test "a vast edge adds no rounding for atoms that have images near the origin" (seed: u32) {
+  var rng = random.new(seed)
+  for _ in 0..50 {
+    (a, b) = (any_direction(edit rng) * 60.0, any_direction(edit rng) * 60.0)
+    c = a.cross(b) * (F64(10).pow(3.0 + 11.9 * rng.float()) / a.cross(b).length())
+    given = other_edges(edit rng, BoxEdges { a, b, c })
+    if given.are_nearly_flat() or not given.lengths().are_in_range() { continue }
+
+    check_rounding(edit rng, given, any_direction(edit rng) * 100.0, 1e-10 * 100.0)
+  }
 }

@@ -212,3 +212,28 @@ test "the first distant atom is named, even an ignored one, unless there's anoth
   expect tracker.push_slice(0, 5, [far]) fails :slice_out_of_range
   expect tracker.push_slice(1, 0, [far]) fails :frame_not_open(1)
 }
+
+test "any numbers are refused or measured, and atoms that coincide touch" (
+  box: BoxEdges,
+  sizes: BoxLengths,
+  corners: BoxAngles,
+  point: Point,
+) {
+  for form in [Form.edges, Form.angles] {
+    var tracker = Tracker.new([:ligand, :protein], [0, 1], settings)
+    frame = (if form is :edges {
+      tracker.begin_frame_with_edges(box)
+    } else {
+      tracker.begin_frame_with_angles(sizes, corners)
+    }) catch _ {
+      continue
+    }
+
+    _ = tracker.push_slice(frame, 0, [point, point]) catch e {
+      expect e is :not_finite(0) | :too_far(0)
+      continue
+    }
+
+    expect tracker.totals().size == 2
+  }
+}
