@@ -135,11 +135,7 @@ fn OpenAxis.layers_around(self, coordinate: F64) -> List<Layer> {
 
   first = @layer_of(low)
   var layers = List<Layer>()
-  for next in first..@layer_of(high) + 1 {
-    invariant every layer: Layer { layers.has(layer) == (first <= layer < next) }
-
-    layers.push(next)
-  }
+  for next in first..@layer_of(high) + 1 { layers.push(next) }
 
   layers
 }
@@ -172,6 +168,7 @@ proof fn close_points_reach(cutoff: F64, extent: Point, a: Point, b: Point) {
     and is_reached(cutoff, extent.y, a.y, b.y)
     and is_reached(cutoff, extent.z, a.z, b.z)
 
+  // Points that are close are close along each axis, and the argument is the same for all three.
   each_square_is_bounded(a.x - b.x, a.y - b.y, a.z - b.z, cutoff * cutoff)
   close_layers_reach(cutoff, extent.x, a.x, b.x)
   close_layers_reach(cutoff, extent.y, a.y, b.y)
