@@ -2,8 +2,8 @@
 
 A library for a C++ simulator, which reports how long a ligand touches each part of a protein. The
 simulator pushes each frame's coordinates in slices, and gets back contact episodes and running
-totals. The box is rectangular, its opposite faces join, and it may change size from frame to frame.
-Only one frame is stored, along with a few numbers for each pair of groups that has touched.
+totals. The box is rectangular or skewed, its opposite faces join, and it may change from frame to
+frame. Only one frame is stored, along with a few numbers for each pair of groups that has touched.
 
 ## Try it
 
@@ -60,7 +60,9 @@ the kind that you want, and don't add them up.
 
 | Call | What it does |
 |-|-|
-| `begin_frame(box)` | Opens the next frame, and returns its number, counting from 0 |
+| `begin_frame(box)` | Opens the next frame in a rectangular box with these sides, and returns its number, counting from 0 |
+| `begin_frame_with_edges({a, b, c})` | The same, for a box with these three edge vectors. They may point any way, and be right- or left-handed |
+| `begin_frame_with_angles({a, b, c}, {alpha, beta, gamma})` | The same, from three lengths and three angles in degrees: alpha between b and c, beta between a and c, and gamma between a and b. Then a points along +x, b lies in the xy plane with positive y, and c has positive z |
 | `push_slice(frame, first_atom, positions, count)` | Adds consecutive atoms, which needn't be inside the box. Slices may be empty, and come in any order. The one that completes the frame returns the episodes that are now known to be over, which the tracker then forgets |
 | `discard_frame()` | Drops a frame that can't be completed. The next one takes its number, so make sure that no slice of the old one is still on its way |
 | `totals()`, `frames_completed()` | Say how many frames each contact has held in so far, and out of how many |
@@ -78,15 +80,63 @@ On one core, a frame with one ligand of 50 atoms took about 1.5 ms among 100,000
 among a million. With 100 such ligands among 100,000 atoms, it took 27 ms (hosts/cpp/scale.cpp).
 If your faces don't join, pass a vast side, such as 1e9. One of over 1e12 cutoffs can be much slower.
 
+## Skewed boxes
+
+Here a water bridges the faces of a truncated octahedron, which is given in each of the two ways:
+
+```cpp
+#include <iostream>
+
+#include "contacts.hpp"
+
+int main() {
+  contacts::Tracker tracker({contacts_Role_ligand, contacts_Role_water, contacts_Role_protein},
+                            {0, 1, 2}, {{4.0, 3.5}, 3});
+  contacts::Point atoms[] = {{1, 0, 0}, {24, 28.3, 49}, {-13, 56.6, 0}};
+
+  auto frame = tracker.begin_frame_with_angles({60, 60, 60}, {109.4712, 109.4712, 109.4712});
+  (void)tracker.push_slice(frame, 0, atoms, 3);  // No episode can end this early.
+  frame = tracker.begin_frame_with_edges({{60, 0, 0}, {-20, 56.569, 0}, {-20, -28.284, 48.99}});
+  (void)tracker.push_slice(frame, 0, atoms, 3);
+
+  for (const auto& episode : tracker.finish()) {
+    if (episode.contact.kind != contacts_Kind_bridged) continue;
+    std::cout << "bridged in " << episode.contact_frames << " frames\n";  // bridged in 2 frames
+  }
+}
+```
+
+A box whose edges point along +x, +y and +z, in that order, or whose angles are all exactly 90, is
+rectangular in every way. Any other is skewed. Contacts go by the image that's truly nearest, however
+thin or tilted the box is, so edges that give the same images give the same contacts.
+
+| A skewed box, or a slice in one, is refused if | `Error::problem` |
+|-|-|
+| an edge isn't finite, or its length is outside 1e-15 to 1e15 | `bad_edge` |
+| an angle isn't strictly between 0 and 180, or no box has the three | `bad_angles` |
+| its volume is under a thousandth of the product of its lengths | `flat_box` |
+| a position is ua + vb + wc with u, v or w beyond a million either way | `too_far`, with the first such atom |
+
+**Rounding** may decide a pair whose distance is nearer to a cutoff than **1e-12 of the longest edge**
+that you gave, whichever images you push. A vast edge needn't cost that much: if both atoms have images
+within a distance r of the origin, it's also at most 1e-10 of r, plus 1e-23 of the longest edge.
+Edges that come from angles are themselves rounded, by about 1e-15 of their lengths, or up to 1e-11 in
+a nearly flat box. Add that once for each edge that lies between the two positions that you pushed.
+
+A frame in a truncated octahedron or a rhombic dodecahedron takes about 1.3 to 2.3 times as long as
+one in a cube, whichever edges describe it. So does one with a vast edge at right angles to the others.
+
 ## What's proved, and what's tested
 
-It's **proved**, for every input, that:
+It's **proved**, for every input and in both kinds of box, that:
 
 - The grid finds just the pairs of groups that a direct distance check of every pair of atoms would,
   across faces too. Rounding never makes it miss one.
 - A frame is recorded with just the `direct`, `bridged` and `either` contacts of the positions that
   were pushed, in the box that it was begun with, and with the run's groups, roles and cutoffs. So how
   it was sliced makes no difference.
+- Edges along +x, +y and +z, or three right angles, are accepted just when `begin_frame` would accept
+  those sides, and then open the very same frame.
 - A separation shorter than the grace period never splits an episode, and any other always does.
 - Each episode is returned exactly once, with the right first frame, last frame and count.
 - An episode is marked as incomplete exactly when the start or the end of the run may have cut it off.
@@ -101,18 +151,27 @@ It's **proved**, for every input, that:
 
 The proofs stop at these, which are **only tested**:
 
-- **The direct distance check itself,** which the claims above share with the code. Along one axis,
-  it's proved to use the nearest image, to within 1e-14 of the offset plus the side, for sides from
-  1e-15 to 1e15 and offsets up to 1e15. Combining the three axes and comparing with the cutoff is
-  tested against a search of the images, in Stet and in C++.
-- **Bringing a distant atom near.** A coordinate that's over 1,000 boxes out is replaced by its exact
-  remainder before anything is measured, which keeps that bound to about 2e-11 of a side. The claims
-  share this step with the code too. It's tested against images worked out in whole numbers.
+- **The direct distance check itself,** which the claims above share with the code. Along one axis
+  of a rectangular box, it's proved to use the nearest image, to within 1e-14 of the offset plus the
+  side, for sides from 1e-15 to 1e15 and offsets up to 1e15. Combining the three axes and comparing
+  with the cutoff is tested against a search of the images, in Stet and in C++.
+- **Bringing a distant atom near a rectangular box.** A coordinate that's over 1,000 boxes out is
+  replaced by its exact remainder before anything is measured, which keeps that bound to about 2e-11
+  of a side. The claims share this step with the code too. It's tested against images worked out in
+  whole numbers.
+- **That a skewed box's check finds the nearest image.** The edges are swapped for short ones, each
+  atom is moved into one cell of those, and the check tries every image up to three cells away. The
+  grid is proved to agree with that. That the nearest image is always among them, and so that neither
+  the edges given nor the image pushed matters, is tested against a search of the images, in Stet and
+  in C++. The bounds on rounding above are measured and not proved, and it isn't proved that the loops
+  that shorten the edges and move an atom always end.
+- **A skewed box's geometry,** which the claims also share with the code: the edges that its angles
+  give, and whether a length is in range, angles make a box, a box is nearly flat or an atom is too far.
 - **Which lengths are valid.** It's proved that any from 1e-15 to 1e15 is, and that a valid one is
   positive and finite. The real limits, near 1e-154 and 1e154, are tested, and so is checking all three
   sides of a box.
 - The reason that a refusal gives.
-- That memory stays level over a long run.
+- That memory stays level over a long run, and that a skewed frame takes at most three times a cube's.
 - The C++ wrapper, including threads that share a tracker under a lock, and its running out of memory.
 
 The proofs also rely on what Stet's standard library says of itself.
