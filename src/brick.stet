@@ -4,7 +4,6 @@
 // as in a wall, with each row and each layer shifted along. Atoms are turned to that direction and
 // moved into the brick once, so that a pair only has to try the bricks nearby.
 
-import hint
 import ./edges { BoxEdges }
 import ./space { Point }
 
@@ -130,7 +129,6 @@ pub fn Brick.is_within(self, a: Point, b: Point, cutoff: F64) -> Bool {
     }
   }
 
-  hint.no_inline()  // Inside the grid's loop, this would slow rectangular boxes too.
   limit = cutoff * cutoff
   steps.any(k => {
     z = @image(a, 0.0, 0.0, k).z - b.z

@@ -1,6 +1,5 @@
 // A skewed box: which positions it accepts, and how they're brought into its brick.
 
-import arrays
 import math
 import ./brick { Brick }
 import ./edges { BoxEdges }
@@ -61,7 +60,9 @@ fn is_exactly_near(box: BoxEdges, point: Point) -> Bool {
 // Returns the point's image in the brick, in the brick's own axes.
 pub fn SkewedBox.bring_near(self, point: Point) -> Point {
   // Whole boxes come off first. Turning a distant point would round away its place in the box.
-  boxes = arrays.map(@reciprocals, reciprocal => point.dot(reciprocal).round_half_even())
+  var boxes = [0.0; 3]
+  for i, reciprocal in @reciprocals { boxes[i] = point.dot(reciprocal).round_half_even() }
+
   BoxEdges { a, b, c } = @edges
   @brick.place(Point {
     x: minus_products(point.x, boxes, [a.x, b.x, c.x]),
