@@ -165,8 +165,9 @@ The proofs stop at these, which are **only tested**:
   the edges given nor the image pushed matters, is tested against a search of the images, in Stet and
   in C++. The bounds on rounding above are measured and not proved, and it isn't proved that the loops
   that shorten the edges and move an atom always end.
-- **A skewed box's geometry,** which the claims also share with the code: the edges that its angles
-  give, and whether a length is in range, angles make a box, a box is nearly flat or an atom is too far.
+- **A skewed box's geometry,** which the claims also share with the code: telling it from a rectangular
+  one, the edges that its angles give, and whether a length is in range, angles make a box, a box is
+  nearly flat or an atom is too far.
 - **Which lengths are valid.** It's proved that any from 1e-15 to 1e15 is, and that a valid one is
   positive and finite. The real limits, near 1e-154 and 1e154, are tested, and so is checking all three
   sides of a box.
