@@ -1,7 +1,7 @@
 # Notes
 
 ## Open questions
-None.
+- **What if two slices put one atom in different places?** The ticket on overlaps says to pass over an atom that has already arrived. But then the contacts would silently depend on which slice came first, against rules 5 and 9. So the later slice is still refused, as `repeated_atom`, unless the atom is ignored or is at an image of the same position. If the simulator's copies can differ, even by rounding, the owner has to choose between that and an exception to those rules.
 
 ## Rules that must always hold
 1. In any box, the contacts are those that a direct check of every pair of atoms, at every image, would find.
@@ -13,6 +13,9 @@ None.
 7. Memory doesn't grow with the length of the run, apart from a total for each new pair that touches.
 8. Apart from the rounding that README.md gives for a skewed box, the answers never depend on which accepted edges describe a box, or which accepted image of an atom is pushed.
 9. A box whose edges point along +x, +y and +z, in that order, or whose angles are all exactly 90, is the rectangular box with those sides in every way, ties and limits included. Callers that give a box by its sides work unedited, get the answers that they always have, and keep all that's proved of their runs.
+10. An atom counts once toward completing its frame, however often it's pushed.
+11. Sending a slice again never counts a frame twice, or returns an episode twice.
+12. Callers whose slices never overlap work unedited, get the answers that they always have, and are no slower.
 
 ## Other rules
 - Only a ligand group and a protein group make a contact. Two ligands, or two parts of the protein, never do.
@@ -22,9 +25,14 @@ None.
 - A discarded frame's number goes to the next, so a discarded frame isn't part of a separation.
 - A grace period of 0 acts like one of 1, since a separation lasts at least a frame.
 - The totals, and the episodes from each call, are sorted by ligand group, protein group and kind. A pair that has never touched has no total.
-- A slice is refused whole if it repeats an atom or has a coordinate that isn't finite, even for an ignored atom. An empty slice is accepted, even after its frame's last atom, until the next frame is begun or the run is finished. Its `first_atom` may be from 0 to the number of atoms.
+- Each frame starts with no atoms, also one that takes a discarded frame's number.
+- A slice may repeat atoms of its frame. Those are passed over, and the rest are added.
+- A slice with nothing new changes nothing. It may come after its frame's last atom, until the next frame is begun or the run is finished, and is checked in its own frame's box. If that next frame is discarded, only an empty slice is accepted again.
+- An empty slice's `first_atom` may be from 0 to the number of atoms.
+- A slice is refused whole if it has a coordinate that isn't finite, even for an atom that's ignored or repeated.
+- A slice is refused whole if it repeats an atom in another place, unless that atom is ignored. That names the first such atom, and comes after every other reason.
 - A system with no atoms still needs an empty slice to complete each frame.
-- A rectangular box accepts any finite position. A skewed one refuses a slice whole if a position is ua + vb + wc with u, v or w beyond a million either way, even for an ignored atom. That goes by the edges as they were given, names the first such atom, and comes after every other reason.
+- A rectangular box accepts any finite position. A skewed one refuses a slice whole if a position is ua + vb + wc with u, v or w beyond a million either way, even for an atom that's ignored or repeated. That goes by the edges as they were given, names the first such atom, and comes after every reason but a repeat in another place.
 - A skewed box is refused if an edge's length isn't from 1e-15 to 1e15, if its angles aren't strictly between 0 and 180 or make no box, or if its volume is under a thousandth of the product of its lengths. The first of those that applies is the reason given, and a number that isn't finite counts as a bad length or angle. A call that's out of turn is refused for that, whatever its box.
 - A cutoff or a rectangular box's side has to be between about 1e-154 and 1e154, so that its square fits in a double.
 - With a cutoff that's under 1e-15 or over 1e15, or a rectangular box's side that's over 1e15 or over 1e12 cutoffs, the answer is the same but slower, since the grid may measure every pair.
