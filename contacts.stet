@@ -143,8 +143,9 @@ export fn Tracker.begin_frame_with_angles(edit self, lengths: BoxLengths, angles
 }
 
 // Adds the positions of atoms `first_atom`, `first_atom + 1` and so on to the open frame. Slices
-// may have any size and come in any order, so long as each atom comes once. So an empty one may
-// follow the frame's last atom, until the next frame is begun or the run is finished.
+// may have any size, overlap and come in any order. An atom that has already arrived is passed
+// over, but has to be in the same place unless it's ignored. An empty slice may follow the frame's
+// last atom, until the next frame is begun or the run is finished.
 export fn Tracker.push_slice(
   edit self,
   frame_number: Int,
@@ -160,21 +161,20 @@ export fn Tracker.push_slice(
     == ((is_open or (is_just_completed and positions.is_empty()))
       and 0 <= first_atom
       and stop <= @topology.group_of.size
-      and not (old @frame.has_arrived)[first_atom..stop].has(true)
       and every point in positions {
-        point.x.is_finite()
-          and point.y.is_finite()
-          and point.z.is_finite()
-          and not (old @phase is :filling(given) and given.is_too_far(point))
+        point.x.is_finite() and point.y.is_finite() and point.z.is_finite()
+      }
+      and if old @phase is :filling(given) {
+        (old @frame).accepts(given, @topology.is_ignored, first_atom, positions)
       })
 
   claim if fails or is_just_completed { identical(self, old self) }
   claim if succeeds and is_just_completed { result == Progress { missing_atoms: 0, episodes: [] } }
 
-  // The slice's atoms arrive at images of these positions, and the others are left alone.
+  // The slice's new atoms arrive at images of these positions, and the others are left alone.
   claim if succeeds and old @phase is :filling(given) {
     every atom, position in @frame.positions {
-      if first_atom <= atom < stop {
+      if first_atom <= atom < stop and not (old @frame.has_arrived)[atom] {
         identical(
           position,
           given.kept_image(positions[atom - first_atom], @topology.is_ignored[atom]),

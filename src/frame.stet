@@ -1,4 +1,4 @@
-// Puts one frame together from slices, which may come in any order.
+// Puts one frame together from slices, which may overlap and come in any order.
 
 import ./periodic { PeriodicBox }
 import ./problem { Problem }
@@ -29,23 +29,38 @@ pub fn Frame.clear(edit self) {
   @missing = @has_arrived.size
 }
 
+// Each position is valid, and each repeated atom that will be measured is where it was before.
+pub spec fn Frame.accepts(
+  self,
+  box: PeriodicBox,
+  is_ignored: [Bool],
+  first_atom: Int,
+  slice: [Point],
+) -> Bool {
+  0 <= first_atom and first_atom + slice.size <= @positions.size and every at, point in slice {
+    atom = first_atom + at
+    point.is_finite()
+      and not box.is_too_far(point)
+      and if @has_arrived[atom] and not is_ignored[atom] {
+        box.is_same_place(@positions[atom], point)
+      }
+  }
+}
+
+// Adds the slice's new atoms, and passes over those that have already arrived.
 pub fn Frame.add(edit self, box: PeriodicBox, is_ignored: [Bool], first_atom: Int, slice: [Point])
     fails Problem {
   proved require is_ignored.size == @positions.size
 
   spec stop = first_atom + slice.size
 
-  claim succeeds
-    == (0 <= first_atom
-      and stop <= @positions.size
-      and not (old @has_arrived)[first_atom..stop].has(true)
-      and slice.all(point => point.is_finite() and not box.is_too_far(point)))
+  claim succeeds == (old self).accepts(box, is_ignored, first_atom, slice)
   claim if fails { identical(self, old self) }
   claim if succeeds {
     @positions.size == old @positions.size and every atom, position in @positions {
       identical(
         position,
-        if first_atom <= atom < stop {
+        if first_atom <= atom < stop and not (old @has_arrived)[atom] {
           box.kept_image(slice[atom - first_atom], is_ignored[atom])
         } else {
           (old @positions)[atom]
@@ -60,29 +75,70 @@ pub fn Frame.add(edit self, box: PeriodicBox, is_ignored: [Bool], first_atom: In
     }
   }
 
-  if not 0 <= first_atom <= @positions.size - slice.size { fail :slice_out_of_range }
+  @check_positions(box, first_atom, slice)
   end = first_atom + slice.size
-  if @has_arrived[first_atom..end].find(true) is some(at) { fail :repeated_atom(first_atom + at) }
+  if @has_arrived[first_atom..end].has(true) {
+    @add_overlapping(box, is_ignored, first_atom, slice)
+    return
+  }
+
+  store(edit @positions, box, is_ignored, first_atom, slice)
+  @has_arrived[first_atom..end].fill(true)
+  @missing -= slice.size
+}
+
+// Refuses a slice for any reason that doesn't depend on which atoms have arrived.
+inline fn Frame.check_positions(self, box: PeriodicBox, first_atom: Int, slice: [Point])
+    fails Problem {
+  if not 0 <= first_atom <= @positions.size - slice.size { fail :slice_out_of_range }
   if slice.find_where(point => not point.is_finite()) is some(at) {
     fail :not_finite(first_atom + at)
   }
 
+  if box is :skewed(skewed) and slice.find_where(point => skewed.is_too_far(point)) is some(at) {
+    fail :too_far(first_atom + at)
+  }
+}
+
+fn Frame.add_overlapping(
+  edit self,
+  box: PeriodicBox,
+  is_ignored: [Bool],
+  first_atom: Int,
+  slice: [Point],
+) fails Problem {
+  // If an atom could be given two places, the order of the slices would decide its contacts.
+  for at, point in slice {
+    atom = first_atom + at
+    if not @has_arrived[atom] or is_ignored[atom] { continue }
+    if not box.is_same_place(@positions[atom], point) { fail :repeated_atom(atom) }
+  }
+
+  for at in 0..slice.size {
+    atom = first_atom + at
+    if @has_arrived[atom] { continue }
+    store(edit @positions, box, is_ignored, atom, slice[at..at + 1])
+    @has_arrived[atom] = true
+    @missing -= 1
+  }
+}
+
+inline fn store(
+  edit positions: List<Point>,
+  box: PeriodicBox,
+  is_ignored: [Bool],
+  first_atom: Int,
+  slice: [Point],
+) {
   match box {
     :rectangular(size) => {
-      for at, point in slice { @positions[first_atom + at] = size.bring_near(point) }
+      for at, point in slice { positions[first_atom + at] = size.bring_near(point) }
     }
     :skewed(skewed) => {
-      if slice.find_where(point => skewed.is_too_far(point)) is some(at) {
-        fail :too_far(first_atom + at)
-      }
-
       for at, point in slice {
         atom = first_atom + at
-        @positions[atom] = if is_ignored[atom] { point } else { skewed.bring_near(point) }
+        positions[atom] = if is_ignored[atom] { point } else { skewed.bring_near(point) }
       }
     }
   }
-
-  @has_arrived[first_atom..end].fill(true)
-  @missing -= slice.size
 }

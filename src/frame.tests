@@ -21,6 +21,13 @@ test "slices fill a frame in any order, and again once it's cleared" {
   }
 }
 
+test "a repeated atom keeps the image that came first" {
+  var frame = Frame.new(4)
+  frame.push(1, along_x([2.0, 3.0]))
+  frame.push(0, along_x([1.0, 7.0, -2.0, 4.0]))
+  expect frame.missing == 0 and frame.positions == along_x([1.0, 2.0, 3.0, 4.0])
+}
+
 test "a bad slice is refused whole" {
   var frame = Frame.new(4)
   frame.push(3, along_x([4.0]))

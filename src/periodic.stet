@@ -56,6 +56,22 @@ pub spec fn PeriodicBox.kept_image(self, point: Point, is_ignored: Bool) -> Poin
   }
 }
 
+// Whether `point` is where an atom is already kept, or at an image of that. It mustn't be too far.
+pub fn PeriodicBox.is_same_place(self, kept: Point, point: Point) -> Bool {
+  claim if identical(kept, @kept_image(point, false)) { result }
+
+  match self {
+    :rectangular(size) => {
+      image = size.bring_near(point)
+      kept.has_same_bits(image) or size.are_images(kept, image)
+    }
+    :skewed(box) => {
+      image = box.bring_near(point)
+      kept.has_same_bits(image) or box.brick.is_within(kept, image, 0.0)
+    }
+  }
+}
+
 // The direct distance check, between the nearest images of two points. Bring both near first.
 pub fn PeriodicBox.is_within(self, a: Point, b: Point, cutoff: F64) -> Bool {
   match self {

@@ -8,7 +8,7 @@ pub type Problem =
   // The slice is for this frame, which isn't the one that's being filled.
   | frame_not_open(Int)
   | slice_out_of_range
-  // This atom has already been pushed in this frame.
+  // This atom has already been pushed in this frame, in another place.
   | repeated_atom(Int)
   // This atom has a coordinate that's infinite or NaN.
   | not_finite(Int)
@@ -31,7 +31,7 @@ pub Problem is Shown {
       :bad_box => "a box's sides have to be positive, with squares that a double can hold"
       :frame_not_open(frame) => "frame {frame} isn't open"
       :slice_out_of_range => "the slice has atoms that the system doesn't"
-      :repeated_atom(atom) => "atom {atom} has already been pushed in this frame"
+      :repeated_atom(atom) => "atom {atom} has already been pushed in this frame, in another place"
       :not_finite(atom) => "atom {atom} has a coordinate that isn't finite"
       :frame_incomplete(missing) =>
         "the open frame still lacks {missing.with_noun("atom", "atoms")}"

@@ -57,8 +57,9 @@ fn is_exactly_near(box: BoxEdges, point: Point) -> Bool {
     and BoxEdges { ..box, c: point }.signed_volume().abs() <= limit
 }
 
-// Returns the point's image in the brick, in the brick's own axes.
-pub fn SkewedBox.bring_near(self, point: Point) -> Point {
+// Returns the point's image in the brick, in the brick's own axes. It's inline for the sake of the
+// loop over a slice.
+pub inline fn SkewedBox.bring_near(self, point: Point) -> Point {
   // Whole boxes come off first. Turning a distant point would round away its place in the box.
   var boxes = [0.0; 3]
   for i, reciprocal in @reciprocals { boxes[i] = point.dot(reciprocal).round_half_even() }

@@ -10,6 +10,10 @@ pub data BoxSize { x: F64, y: F64, z: F64 }
 
 pub fn Point.is_finite(self) -> Bool { @x.is_finite() and @y.is_finite() and @z.is_finite() }
 
+pub fn Point.has_same_bits(self, other: Point) -> Bool {
+  @x.bits() == other.x.bits() and @y.bits() == other.y.bits() and @z.bits() == other.z.bits()
+}
+
 pub fn Point.abs(self) -> Point { Point { x: @x.abs(), y: @y.abs(), z: @z.abs() } }
 
 pub fn Point.dot(self, other: Point) -> F64 { @x * other.x + @y * other.y + @z * other.z }
@@ -47,6 +51,17 @@ const max_drift = 1000.0
 
 fn near(coordinate: F64, side: F64) -> F64 {
   if coordinate.abs() <= max_drift * side { coordinate } else { coordinate % side }
+}
+
+// The points are exactly a whole number of sides apart along each axis.
+pub fn BoxSize.are_images(self, a: Point, b: Point) -> Bool {
+  are_sides_apart(a.x, b.x, @x) and are_sides_apart(a.y, b.y, @y) and are_sides_apart(a.z, b.z, @z)
+}
+
+fn are_sides_apart(a: F64, b: F64, side: F64) -> Bool {
+  // Remainders are exact, but keep their signs. If they're a side apart, one of the sums is exact.
+  (low, high) = (min(a % side, b % side), max(a % side, b % side))
+  low == high or (low + side == high and high - side == low)
 }
 
 // The direct distance check, between `a` and the nearest image of `b`. Bring both near first.

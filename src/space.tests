@@ -56,3 +56,16 @@ test is_length {
   F64.infinity() => false
   F64.nan()      => false
 }
+
+test "points are images just when they're whole sides apart" (a: Coordinate, b: Coordinate) {
+  (from, to) = (at(F64(a), F64(a), F64(a)), F64(b))
+  expect box.are_images(from, Point { ..from, x: to }) == ((a - b) % 10 == 0)
+  expect box.are_images(from, Point { ..from, y: to }) == ((a - b) % 20 == 0)
+  expect box.are_images(from, Point { ..from, z: to }) == ((a - b) % 30 == 0)
+}
+
+test "a point that was rounded on its way to another box isn't an image" {
+  (x, side) = (each(0.1, -0.1, 1e-300), each(10.0, -10.0))
+  expect not box.are_images(at(x, 0.0, 0.0), at(x + side, 0.0, 0.0))
+  expect box.are_images(at(x + side - side, 0.0, 0.0), at(x + side, 0.0, 0.0))
+}

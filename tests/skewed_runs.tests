@@ -208,7 +208,8 @@ test "the first distant atom is named, even an ignored one, unless there's anoth
   _ = tracker.push_slice(tracker.begin_frame_with_edges(staggered), 4, [near])
   expect tracker.push_slice(0, 1, [near, far, far]) fails :too_far(2)
   expect tracker.push_slice(0, 1, [far, at(F64.nan(), 0, 0)]) fails :not_finite(2)
-  expect tracker.push_slice(0, 3, [far, near]) fails :repeated_atom(4)
+  expect tracker.push_slice(0, 3, [far, near]) fails :too_far(3)
+  expect tracker.push_slice(0, 3, [near, far]) fails :too_far(4)
   expect tracker.push_slice(0, 5, [far]) fails :slice_out_of_range
   expect tracker.push_slice(1, 0, [far]) fails :frame_not_open(1)
 }

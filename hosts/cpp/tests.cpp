@@ -262,7 +262,8 @@ void test_a_tracker_survives_refusals_and_a_move() {
   CHECK(tracker.begin_frame({10, 10, 10}) == 0);
   CHECK(tracker.push_slice(0, 0, nullptr, 0).missing_atoms == 2);
   CHECK(push(0, 0, good) == "accepted");
-  CHECK(push(0, 0, good) == "atom 0 has already been pushed in this frame");
+  CHECK(push(0, 0, good) == "accepted");
+  CHECK(push(0, 0, good + 1) == "atom 0 has already been pushed in this frame, in another place");
   CHECK(push(1, 1, good) == "frame 1 isn't open");
   CHECK(push(0, INT64_MAX, good) == "the slice has atoms that the system doesn't");
   CHECK(push(0, 1, &bad) == "atom 1 has a coordinate that isn't finite");

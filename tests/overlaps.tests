@@ -1,0 +1,132 @@
+// Slices that repeat atoms of their frame.
+
+import /contacts { Settings, Tracker }
+import /src/samples { at, staggered }
+import /src/space { BoxSize, Point }
+import /src/touching { Cutoffs, Kind }
+
+const settings = Settings { cutoffs: Cutoffs { direct: 4.0, bridge: 3.5 }, grace_frames: 1 }
+const cube = BoxSize { x: 20.0, y: 20.0, z: 20.0 }
+
+// These are the ligand, residues P and Q, a water and an ignored atom.
+const atoms: List<Point> = [at(2, 1, 5), at(12, 19, 5), at(2, 19, 5), at(2, 0, 7), at(10, 10, 10)]
+const p = 1
+const q = 2
+
+type Shape = rectangular | skewed
+
+fn begin(edit tracker: Tracker, shape: Shape) -> Int {
+  match shape {
+    :rectangular => tracker.begin_frame(cube)
+    :skewed => tracker.begin_frame_with_edges(staggered)
+  }
+}
+
+// Starts a run, and begins frame 0.
+fn start(shape: Shape = :rectangular) -> Tracker {
+  var tracker =
+    Tracker.new([:ligand, :protein, :protein, :water, :ignored], [0, 1, 2, 3, 4], settings)
+  _ = begin(edit tracker, shape)
+  tracker
+}
+
+// Pushes atoms `first` to `last` of frame 0, and returns how many are then missing.
+fn push(edit tracker: Tracker, first: Int, last: Int, positions: [Point] = atoms) -> Int {
+  tracker.push_slice(0, first, positions[first..last + 1]).missing_atoms
+}
+
+fn with_atom(atom: Int, position: Point) -> List<Point> {
+  var positions = atoms
+  positions[atom] = position
+  positions
+}
+
+fn totals(tracker: Tracker) -> List<(Int, Kind, Int)> {
+  tracker.totals().map(total => (total.contact.protein, total.contact.kind, total.frames))
+}
+
+fn once_in_each_way(residue: Int) -> List<(Int, Kind, Int)> {
+  Kind.all.map(kind => (residue, kind, 1))
+}
+
+test "slices may overlap at their ends" {
+  var tracker = start()
+  expect push(edit tracker, 0, 2) == 2
+  expect push(edit tracker, 1, 3) == 1
+  expect push(edit tracker, 3, 4) == 0
+  expect totals(tracker) == once_in_each_way(q)
+}
+
+test "a slice that's sent three times counts once" {
+  var tracker = start()
+  for _ in 0..3 { expect push(edit tracker, 0, 1) == 3 }
+  expect tracker.finish() fails :frame_incomplete(3)
+  expect push(edit tracker, 2, 4) == 0
+  expect totals(tracker) == once_in_each_way(q)
+}
+
+test "a slice fills the gaps between the atoms that have arrived" {
+  var tracker = start()
+  expect push(edit tracker, 1, 1) == 4
+  expect push(edit tracker, 3, 3) == 3
+  expect push(edit tracker, 0, 4) == 0
+  expect totals(tracker) == once_in_each_way(q)
+}
+
+test "a slice that overlaps is still refused whole for any other reason" {
+  var tracker = start(each(Shape.all))
+  _ = push(edit tracker, 0, 2)
+  bad = each(4, 2)
+  expect push(edit tracker, 2, 4, with_atom(bad, at(F64.nan(), 10, 10))) fails :not_finite(bad)
+  expect tracker.push_slice(0, 2, atoms[2..] + [atoms[0]]) fails :slice_out_of_range
+  expect push(edit tracker, 2, 2) == 2
+}
+
+test "slices may overlap in a skewed box" {
+  var tracker = start(:skewed)
+  positions = with_atom(p, at(9_000_012, 18_000_019, 5))
+  expect push(edit tracker, 0, 2, positions) == 2
+  expect push(edit tracker, 1, 3, positions) == 1
+  expect push(edit tracker, 3, 4, positions) == 0
+  expect totals(tracker) == once_in_each_way(p)
+}
+
+test "a frame that takes a discarded one's number starts with no atoms" {
+  var tracker = start()
+  _ = push(edit tracker, 0, 2, each(atoms, with_atom(q, at(9, 9, 9))))
+  tracker.discard_frame()
+  expect tracker.begin_frame(cube) == 0
+  expect push(edit tracker, 1, 4) == 1
+  expect push(edit tracker, 0, 1) == 0
+  expect totals(tracker) == once_in_each_way(q)
+}
+
+test "two slices that put an atom in different places are never both accepted" {
+  var tracker = start(each(Shape.all))
+  atom = each(0..4)
+  moved = with_atom(atom, atoms[atom] + each(at(10, 0, 0), at(0, 1e-12, 0), at(0, 0, -5)))
+  (first, second) = each((atoms, moved), (moved, atoms))
+  expect push(edit tracker, 0, 3, first) == 1
+  expect push(edit tracker, 0, 4, second) fails :repeated_atom(atom)
+  expect push(edit tracker, 0, 0, first) == 1
+}
+
+test "the first atom in another place is named, unless there's another reason" {
+  var tracker = start(:skewed)
+  _ = push(edit tracker, 0, 3)
+  moved = at(7, 7, 7)
+  expect tracker.push_slice(0, 1, [atoms[1], moved, moved]) fails :repeated_atom(2)
+  expect tracker.push_slice(0, 1, [moved, at(0, 0, 3e7)]) fails :too_far(2)
+  expect tracker.push_slice(0, 1, [moved, at(0, 0, F64.infinity())]) fails :not_finite(2)
+}
+
+test "a repeat may be at another image, and an ignored one may be anywhere" {
+  (shape, edge, touched) =
+    each((Shape.rectangular, at(0, 20, 0), q), (Shape.skewed, staggered.b, p))
+  var tracker = start(shape)
+  _ = push(edit tracker, 1, 4)
+  boxes = each(1.0, -1.0, 900_000.0)
+  images = atoms[..4].map(point => point + edge * boxes)
+  expect push(edit tracker, 0, 4, images + [at(1, 2, 3)]) == 0
+  expect totals(tracker) == once_in_each_way(touched)
+}
