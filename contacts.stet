@@ -25,7 +25,11 @@ pub data Settings {
 // episodes that are then known to be over. The tracker doesn't keep them.
 pub data Progress { missing_atoms: Int, episodes: List<Episode> }
 
-type Phase = between_frames | filling(PeriodicBox) | finished
+type Phase =
+  // This has the box of the frame that was just completed, unless another has been begun since.
+  | between_frames(PeriodicBox?)
+  | filling(PeriodicBox)
+  | finished
 
 // Follows one run of a simulation.
 pub type Tracker {
@@ -33,11 +37,12 @@ pub type Tracker {
   cutoffs: Cutoffs,
   frame: Frame,
   ledger: Ledger,
-  phase: Phase = :between_frames,
+  phase: Phase = :between_frames(none),
 }
   claim @frame.positions.size == @topology.group_of.size
   claim @cutoffs.are_valid()
   claim if @phase is :filling(box) { box.is_valid() }
+  claim if @phase is :between_frames(some(_)) { @frame.missing == 0 and @ledger.frames > 0 }
   claim every method { @ledger.min_gap == old @ledger.min_gap }
   claim every method {
     identical(@topology, old @topology) and identical(@cutoffs, old @cutoffs)
@@ -57,7 +62,7 @@ export fn Tracker.new(roles: [Role], group_of_atom: [Int], settings: Settings) -
     result.topology.roles == roles
       and result.topology.group_of == group_of_atom
       and identical(result.cutoffs, settings.cutoffs)
-      and result.phase is :between_frames
+      and result.phase is :between_frames(none)
   }
 
   claim if succeeds {
@@ -78,7 +83,7 @@ export fn Tracker.new(roles: [Role], group_of_atom: [Int], settings: Settings) -
 
 // Opens the next frame in a rectangular box of its own, and returns its number. The first is 0.
 export fn Tracker.begin_frame(edit self, box: BoxSize) -> Int fails Problem {
-  claim succeeds == (old @phase is :between_frames and box.is_valid())
+  claim succeeds == (old @phase is :between_frames(_) and box.is_valid())
   claim if fails { identical(self, old self) } else { @frame.missing == @frame.positions.size }
   claim if succeeds {
     result == @ledger.history.size and identical(@phase, Phase.filling(:rectangular(box)))
@@ -98,7 +103,7 @@ export fn Tracker.begin_frame_with_edges(edit self, box: BoxEdges) -> Int fails 
     box.lengths().are_in_range() and not box.are_nearly_flat()
   }
 
-  claim succeeds == (old @phase is :between_frames and is_valid)
+  claim succeeds == (old @phase is :between_frames(_) and is_valid)
   claim if fails { identical(self, old self) } else { @frame.missing == @frame.positions.size }
   claim if succeeds {
     result == @ledger.history.size
@@ -126,7 +131,7 @@ export fn Tracker.begin_frame_with_angles(edit self, lengths: BoxLengths, angles
     lengths.are_in_range() and angles.make_a_box() and not box.are_nearly_flat()
   }
 
-  claim succeeds == (old @phase is :between_frames and is_valid)
+  claim succeeds == (old @phase is :between_frames(_) and is_valid)
   claim if fails { identical(self, old self) } else { @frame.missing == @frame.positions.size }
   claim if succeeds {
     result == @ledger.history.size
@@ -144,8 +149,8 @@ export fn Tracker.begin_frame_with_angles(edit self, lengths: BoxLengths, angles
 
 // Adds the positions of atoms `first_atom`, `first_atom + 1` and so on to the open frame. Slices
 // may have any size, overlap and come in any order. An atom that has already arrived is passed
-// over, but has to be in the same place unless it's ignored. An empty slice may follow the frame's
-// last atom, until the next frame is begun or the run is finished.
+// over, but has to be in the same place unless it's ignored. A slice with nothing new may follow
+// the frame's last atom, until the next frame is begun or the run is finished.
 export fn Tracker.push_slice(
   edit self,
   frame_number: Int,
@@ -155,16 +160,17 @@ export fn Tracker.push_slice(
   spec stop = first_atom + positions.size
   spec is_open = old @phase is :filling(_) and frame_number == old @ledger.frames
   spec is_just_completed =
-    old @phase is :between_frames and 0 <= frame_number == old @ledger.frames - 1
+    old @phase is :between_frames(_) and 0 <= frame_number == old @ledger.frames - 1
+  spec is_still_held = old @phase is :between_frames(some(_))
 
   claim succeeds
-    == ((is_open or (is_just_completed and positions.is_empty()))
+    == ((is_open or (is_just_completed and (is_still_held or positions.is_empty())))
       and 0 <= first_atom
       and stop <= @topology.group_of.size
       and every point in positions {
         point.x.is_finite() and point.y.is_finite() and point.z.is_finite()
       }
-      and if old @phase is :filling(given) {
+      and if old @phase is :filling(given) | :between_frames(some(given)) {
         (old @frame).accepts(given, @topology.is_ignored, first_atom, positions)
       })
 
@@ -192,7 +198,7 @@ export fn Tracker.push_slice(
       and if result.missing_atoms > 0 {
         identical(@phase, old @phase)
       } else {
-        @phase is :between_frames
+        old @phase is :filling(given) and identical(@phase, Phase.between_frames(given))
       }
   }
 
@@ -230,34 +236,40 @@ export fn Tracker.push_slice(
 
   box = match @phase {
     :filling(given) if frame_number == @ledger.frames => given
-    :between_frames if positions.is_empty() and 0 <= frame_number == @ledger.frames - 1 => {
+    :between_frames(some(given)) if frame_number == @ledger.frames - 1 => given
+    // A discarded frame has taken the place of this one's atoms, but an empty slice needs none.
+    :between_frames(none) if positions.is_empty() and 0 <= frame_number == @ledger.frames - 1 => {
       if not 0 <= first_atom <= @frame.positions.size { fail :slice_out_of_range }
       return Progress { missing_atoms: 0, episodes: [] }
     }
-    :filling(_) | :between_frames => fail :frame_not_open(frame_number)
+    :filling(_) | :between_frames(_) => fail :frame_not_open(frame_number)
     :finished => fail :run_finished
   }
 
   @frame.add(box, @topology.is_ignored, first_atom, positions)
-  if @frame.missing > 0 {
+  if @frame.missing > 0 or frame_number < @ledger.frames {
     return Progress { missing_atoms: @frame.missing, episodes: [] }
   }
 
   found = touching.find_contacts(@topology, @cutoffs, box, @frame.positions)
-  @phase = :between_frames
+  @phase = :between_frames(box)
   Progress { missing_atoms: 0, episodes: @ledger.record(found) }
 }
 
-// Drops the open frame, if there is one, as if it had never been begun.
+// Drops the open frame, if there is one. The next one takes its number, and starts with no atoms.
 export fn Tracker.discard_frame(edit self) {
-  claim if old @phase is :finished { @phase is :finished } else { @phase is :between_frames }
+  claim if old @phase is :filling(_) {
+    @phase is :between_frames(none)
+  } else {
+    identical(self, old self)
+  }
 
-  if @phase is :filling(_) { @phase = :between_frames }
+  if @phase is :filling(_) { @phase = :between_frames(none) }
 }
 
 // Ends the run, and returns the episodes that this cuts off. The totals can still be read.
 export fn Tracker.finish(edit self) -> List<Episode> fails Problem {
-  claim succeeds == (old @phase is :between_frames)
+  claim succeeds == (old @phase is :between_frames(_))
   claim if fails { identical(self, old self) }
   claim if succeeds { result == @ledger.unfinished() and @phase is :finished }
 
@@ -292,7 +304,7 @@ fn Tracker.open_frame(edit self, box: PeriodicBox) -> Int {
 
 fn Tracker.check_between_frames(self) fails Problem {
   match @phase {
-    :between_frames => {}
+    :between_frames(_) => {}
     :filling(_) => fail :frame_incomplete(@frame.missing)
     :finished => fail :run_finished
   }

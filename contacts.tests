@@ -79,11 +79,12 @@ test "a discarded frame leaves behind neither its atoms nor its box, and its num
   expect spans(tracker.finish()) == [(:direct, 1, 1), (:either, 1, 1)]
 }
 
-test "a slice has to be for the open frame" {
+test "a slice has to be for the open frame, or the one that was just completed" {
   var tracker = three_atoms()
   expect tracker.push_slice(0, 0, direct) fails :frame_not_open(0)
   _ = tracker.play([direct])
-  expect tracker.push_slice(0, 0, direct[..1]) fails :frame_not_open(0)
+  expect tracker.push_slice(0, 0, direct[..1]).missing_atoms == 0
+  expect tracker.push_slice(1, 0, direct[..1]) fails :frame_not_open(1)
   expect tracker.begin_frame(box) == 1
   expect tracker.push_slice(0, 0, direct) fails :frame_not_open(0)
   expect tracker.push_slice(2, 0, direct) fails :frame_not_open(2)

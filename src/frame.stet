@@ -55,7 +55,7 @@ pub fn Frame.add(edit self, box: PeriodicBox, is_ignored: [Bool], first_atom: In
   spec stop = first_atom + slice.size
 
   claim succeeds == (old self).accepts(box, is_ignored, first_atom, slice)
-  claim if fails { identical(self, old self) }
+  claim if fails or old @missing == 0 { identical(self, old self) }
   claim if succeeds {
     @positions.size == old @positions.size and every atom, position in @positions {
       identical(

@@ -1,6 +1,6 @@
 // Slices that repeat atoms of their frame.
 
-import /contacts { Settings, Tracker }
+import /contacts { Progress, Settings, Tracker }
 import /src/samples { at, staggered }
 import /src/space { BoxSize, Point }
 import /src/touching { Cutoffs, Kind }
@@ -129,4 +129,55 @@ test "a repeat may be at another image, and an ignored one may be anywhere" {
   images = atoms[..4].map(point => point + edge * boxes)
   expect push(edit tracker, 0, 4, images + [at(1, 2, 3)]) == 0
   expect totals(tracker) == once_in_each_way(touched)
+}
+
+const nothing_new = Progress { missing_atoms: 0, episodes: [] }
+
+test "a slice may come again after its frame's last atom, until the next frame is begun" {
+  var tracker = start()
+  _ = push(edit tracker, 0, 4)
+  apart = with_atom(0, at(2, 10, 15))
+  ended = tracker.push_slice(tracker.begin_frame(cube), 0, apart).episodes
+  expect ended.map(episode => (episode.contact.protein, episode.contact.kind))
+    == Kind.all.map(kind => (q, kind))
+  expect ended.all(episode => episode.first_frame == 0 and episode.last_frame == 0)
+  expect ended.all(episode => episode.cut_by_start and not episode.cut_by_end)
+
+  expect tracker.push_slice(1, 0, apart) == nothing_new
+  expect tracker.frames_completed() == 2 and totals(tracker) == once_in_each_way(q)
+  expect tracker.begin_frame(cube) == 2
+  expect tracker.push_slice(1, 0, apart) fails :frame_not_open(1)
+}
+
+test "a late slice is checked in its own frame's box, like any other" {
+  var tracker = start(:skewed)
+  _ = push(edit tracker, 0, 4)
+  expect tracker.push_slice(0, 4, [at(0, 0, 3e7)]) fails :too_far(4)
+  expect tracker.push_slice(0, 4, [at(0, 0, F64.nan())]) fails :not_finite(4)
+  expect tracker.push_slice(0, 1, atoms) fails :slice_out_of_range
+  expect tracker.push_slice(0, p, [atoms[q]]) fails :repeated_atom(p)
+  expect tracker.push_slice(0, p, [atoms[p] + staggered.b]) == nothing_new
+
+  _ = tracker.push_slice(tracker.begin_frame(cube), 0, atoms)
+  expect tracker.push_slice(1, 4, [at(0, 0, 3e7)]) == nothing_new
+  expect push(edit tracker, 0, 4) fails :frame_not_open(0)
+}
+
+test "a late slice outlasts calls that change nothing, but not the end of the run" {
+  var tracker = start()
+  _ = push(edit tracker, 0, 4)
+  tracker.discard_frame()
+  expect tracker.begin_frame(BoxSize { ..cube, x: 0.0 }) fails :bad_box
+  expect tracker.push_slice(0, 1, atoms[1..3]) == nothing_new
+  expect tracker.finish().size == 3
+  expect push(edit tracker, 0, 4) fails :run_finished
+}
+
+test "once the next frame has been begun and discarded, only an empty slice may be late" {
+  var tracker = start()
+  _ = push(edit tracker, 0, 4)
+  _ = tracker.push_slice(tracker.begin_frame(cube), 0, atoms[..each(0, 2)])
+  tracker.discard_frame()
+  expect push(edit tracker, 0, 4) fails :frame_not_open(0)
+  expect tracker.push_slice(0, 0, []) == nothing_new
 }
