@@ -76,15 +76,11 @@ pub fn Frame.add(edit self, box: PeriodicBox, is_ignored: [Bool], first_atom: In
   }
 
   @check_positions(box, first_atom, slice)
-  end = first_atom + slice.size
-  if @has_arrived[first_atom..end].has(true) {
+  if @has_arrived[first_atom..first_atom + slice.size].has(true) {
     @add_overlapping(box, is_ignored, first_atom, slice)
-    return
+  } else {
+    @store(box, is_ignored, first_atom, slice)
   }
-
-  store(edit @positions, box, is_ignored, first_atom, slice)
-  @has_arrived[first_atom..end].fill(true)
-  @missing -= slice.size
 }
 
 // Refuses a slice for any reason that doesn't depend on which atoms have arrived.
@@ -107,6 +103,9 @@ fn Frame.add_overlapping(
   first_atom: Int,
   slice: [Point],
 ) fails Problem {
+  proved require is_ignored.size == @positions.size
+  proved require 0 <= first_atom <= @positions.size - slice.size
+
   // If an atom could be given two places, the order of the slices would decide its contacts.
   for at, point in slice {
     atom = first_atom + at
@@ -116,15 +115,13 @@ fn Frame.add_overlapping(
 
   for at in 0..slice.size {
     atom = first_atom + at
-    if @has_arrived[atom] { continue }
-    store(edit @positions, box, is_ignored, atom, slice[at..at + 1])
-    @has_arrived[atom] = true
-    @missing -= 1
+    if not @has_arrived[atom] { @store(box, is_ignored, atom, slice[at..at + 1]) }
   }
 }
 
-inline fn store(
-  edit positions: List<Point>,
+// Adds atoms that are all new.
+inline fn Frame.store(
+  edit self,
   box: PeriodicBox,
   is_ignored: [Bool],
   first_atom: Int,
@@ -132,13 +129,20 @@ inline fn store(
 ) {
   match box {
     :rectangular(size) => {
-      for at, point in slice { positions[first_atom + at] = size.bring_near(point) }
+      for at, point in slice {
+        atom = first_atom + at
+        @positions[atom] = size.bring_near(point)
+        @has_arrived[atom] = true
+      }
     }
     :skewed(skewed) => {
       for at, point in slice {
         atom = first_atom + at
-        positions[atom] = if is_ignored[atom] { point } else { skewed.bring_near(point) }
+        @positions[atom] = if is_ignored[atom] { point } else { skewed.bring_near(point) }
+        @has_arrived[atom] = true
       }
     }
   }
+
+  @missing -= slice.size
 }
