@@ -1,8 +1,10 @@
 // Slices that repeat atoms of their frame.
 
+import random
 import /contacts { Progress, Settings, Tracker }
-import /src/samples { at, staggered }
+import /src/samples { at, staggered, whole_point }
 import /src/space { BoxSize, Point }
+import /src/topology { Role }
 import /src/touching { Cutoffs, Kind }
 
 const settings = Settings { cutoffs: Cutoffs { direct: 4.0, bridge: 3.5 }, grace_frames: 1 }
@@ -180,4 +182,36 @@ test "once the next frame has been begun and discarded, only an empty slice may 
   tracker.discard_frame()
   expect push(edit tracker, 0, 4) fails :frame_not_open(0)
   expect tracker.push_slice(0, 0, []) == nothing_new
+}
+
+test "slices that overlap at random give the answers of whole frames" (seed: u32) {
+  var rng = random.new(seed)
+  roles = List.filled_by(12, group => Role.all[group % 4])
+  var whole = Tracker.new(roles, List.filled_by(24, atom => atom / 2), settings)
+  var sliced = copy whole
+
+  for _ in 0..6 {
+    shape = Shape.all[rng.below(2)]
+    positions = List.filled_by(24, _ => whole_point(edit rng, 5))
+    expected = whole.push_slice(begin(edit whole, shape), 0, positions).episodes
+    number = begin(edit sliced, shape)
+
+    var pushed = Set<Int>(), late_slices = 0
+    while late_slices < 3 {
+      first = rng.below(24)
+      end = min(first + rng.below(12), 24)
+      was_complete = pushed.size == 24
+      for atom in first..end { pushed.add(atom) }
+      late_slices += Int(was_complete)
+
+      progress = sliced.push_slice(number, first, positions[first..end])
+      expect progress.missing_atoms == 24 - pushed.size
+      expect progress.episodes == if pushed.size == 24 and not was_complete { expected } else { [] }
+      expect sliced.frames_completed() == number + Int(pushed.size == 24)
+    }
+
+    expect sliced.totals() == whole.totals()
+  }
+
+  expect sliced.finish() == whole.finish()
 }

@@ -60,8 +60,9 @@ struct System {
   }
 };
 
-// Moves the ligands through the rest, and returns the milliseconds that a frame takes.
-double run(System system, int frames) {
+// Moves the ligands through the rest, and returns the milliseconds that a frame takes. Each slice
+// runs on into the next by `overlap` atoms.
+double run(System system, int frames, std::size_t overlap = 0) {
   Tracker tracker(system.roles, system.group_of_atom, {{4.0, 3.5}, 5});
   int64_t in_episodes = 0, in_totals = 0;
   auto count = [&](const std::vector<Episode>& episodes) {
@@ -74,7 +75,7 @@ double run(System system, int frames) {
     int64_t frame = system.edges ? tracker.begin_frame_with_edges(*system.edges)
                                  : tracker.begin_frame({system.side, system.side, system.side});
     for (std::size_t atom = 0; atom < system.positions.size(); atom += 4096) {
-      std::size_t size = std::min<std::size_t>(4096, system.positions.size() - atom);
+      std::size_t size = std::min(4096 + overlap, system.positions.size() - atom);
       count(tracker.push_slice(frame, atom, &system.positions[atom], size).episodes);
     }
   }
@@ -97,6 +98,11 @@ void time_system(int atoms, int ligands, int frames) {
   double milliseconds = run(System(atoms, ligands), frames);
   std::printf("%8d atoms, %3d ligands: %7.2f ms a frame, peak %ld MB\n", atoms, ligands,
               milliseconds, peak_kilobytes() / 1024);
+}
+
+void time_overlaps(const char* name, const System& system, int frames) {
+  std::printf("%8zu atoms in %s: %.2f ms a frame, or %.2f if each comes twice\n",
+              system.positions.size(), name, run(system, frames), run(system, frames, 4096));
 }
 
 // The two take turns until the limit is met, so that a busy moment on the machine can't fail this.
@@ -142,6 +148,9 @@ int main() {
   time_system(100'000, 1, 200);
   time_system(100'000, 100, 10);
   time_system(1'000'000, 1, 20);
+
+  time_overlaps("a cube", System(1'000'000, 1), 4);
+  time_overlaps("an octahedron", System(1'000'000, 1, octahedron), 4);
 
   time_skewed_boxes(100'000, 1, 40);
   time_skewed_boxes(100'000, 100, 4);

@@ -175,8 +175,10 @@ void check_order(const std::vector<Item>& items) {
   }
 }
 
-// Each frame's slices are pushed by several threads at once, which share a lock.
-Report tracked_report(const Run& run, std::size_t slice_size, std::size_t thread_count) {
+// Each frame's slices are pushed by several threads at once, which share a lock. If they overlap,
+// each runs on into the next by that many atoms, and is sent twice.
+Report tracked_report(const Run& run, std::size_t slice_size, std::size_t thread_count,
+                      std::size_t overlap) {
   Report report;
   auto keep = [&](const std::vector<Episode>& episodes) {
     check_order(episodes);
@@ -191,15 +193,17 @@ Report tracked_report(const Run& run, std::size_t slice_size, std::size_t thread
   for (const Frame& frame : run.frames) {
     int64_t number =
         frame.edges ? tracker.begin_frame_with_edges(*frame.edges) : tracker.begin_frame(frame.box);
-    int64_t missing = frame.positions.size();
+    std::vector<bool> is_pushed(frame.positions.size());
     auto push_from = [&](std::size_t atom) {
       for (; atom < frame.positions.size(); atom += thread_count * slice_size) {
-        std::size_t count = std::min(slice_size, frame.positions.size() - atom);
-        std::lock_guard lock(mutex);
-        Progress progress = tracker.push_slice(number, atom, &frame.positions[atom], count);
-        missing -= count;
-        CHECK(progress.missing_atoms == missing);
-        keep(progress.episodes);
+        std::size_t count = std::min(slice_size + overlap, frame.positions.size() - atom);
+        for (int sends = overlap > 0 ? 2 : 1; sends > 0; --sends) {
+          std::lock_guard lock(mutex);
+          Progress progress = tracker.push_slice(number, atom, &frame.positions[atom], count);
+          std::fill_n(is_pushed.begin() + atom, count, true);
+          CHECK(progress.missing_atoms == std::count(is_pushed.begin(), is_pushed.end(), false));
+          keep(progress.episodes);
+        }
       }
     };
 
@@ -224,10 +228,13 @@ void test_random_runs_match_the_reference(double divisions, NearestImage nearest
     Run run = random_run(random, divisions);
     if (is_skewed) skew(run, random);
     Report expected = reference_report(run, nearest);
-    Report found = tracked_report(run, 1 + random() % 80, 1 + seed % 3);
-    CHECK(found.episodes == expected.episodes);
-    CHECK(found.totals == expected.totals);
-    for (const auto& episode : found.episodes) ++episodes_by_kind[std::get<2>(std::get<0>(episode))];
+    std::size_t slice_size = 1 + random() % 80;
+    for (std::size_t overlap : {0u, 1 + seed % 20}) {
+      Report found = tracked_report(run, slice_size, 1 + seed % 3, overlap);
+      CHECK(found.episodes == expected.episodes);
+      CHECK(found.totals == expected.totals);
+    }
+    for (const auto& e : expected.episodes) ++episodes_by_kind[std::get<2>(std::get<0>(e))];
   }
 
   CHECK(episodes_by_kind[contacts_Kind_direct] > 1000);
