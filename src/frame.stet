@@ -47,33 +47,37 @@ pub spec fn Frame.accepts(
   }
 }
 
+// The slice's atoms have all arrived, and only the new ones have been given its positions.
+pub spec fn Frame.has_gained(
+  self,
+  before: Frame,
+  box: PeriodicBox,
+  is_ignored: [Bool],
+  first_atom: Int,
+  slice: [Point],
+) -> Bool {
+  @positions.size == before.positions.size == is_ignored.size and every atom in 0..@positions.size {
+    is_in_slice = first_atom <= atom < first_atom + slice.size
+    @has_arrived[atom] == (before.has_arrived[atom] or is_in_slice)
+      and identical(
+        @positions[atom],
+        if is_in_slice and not before.has_arrived[atom] {
+          box.kept_image(slice[atom - first_atom], is_ignored[atom])
+        } else {
+          before.positions[atom]
+        },
+      )
+  }
+}
+
 // Adds the slice's new atoms, and passes over those that have already arrived.
 pub fn Frame.add(edit self, box: PeriodicBox, is_ignored: [Bool], first_atom: Int, slice: [Point])
     fails Problem {
   proved require is_ignored.size == @positions.size
 
-  spec stop = first_atom + slice.size
-
   claim succeeds == (old self).accepts(box, is_ignored, first_atom, slice)
   claim if fails or old @missing == 0 { identical(self, old self) }
-  claim if succeeds {
-    @positions.size == old @positions.size and every atom, position in @positions {
-      identical(
-        position,
-        if first_atom <= atom < stop and not (old @has_arrived)[atom] {
-          box.kept_image(slice[atom - first_atom], is_ignored[atom])
-        } else {
-          (old @positions)[atom]
-        },
-      )
-    }
-  }
-
-  claim if succeeds {
-    every atom, arrived in @has_arrived {
-      arrived == ((old @has_arrived)[atom] or first_atom <= atom < stop)
-    }
-  }
+  claim if succeeds { @has_gained(old self, box, is_ignored, first_atom, slice) }
 
   @check_positions(box, first_atom, slice)
   if @has_arrived[first_atom..first_atom + slice.size].has(true) {
@@ -114,6 +118,8 @@ fn Frame.add_overlapping(
   }
 
   for at in 0..slice.size {
+    invariant @has_gained(old self, box, is_ignored, first_atom, slice[..at])
+
     atom = first_atom + at
     if not @has_arrived[atom] { @store(box, is_ignored, atom, slice[at..at + 1]) }
   }
@@ -127,6 +133,12 @@ inline fn Frame.store(
   first_atom: Int,
   slice: [Point],
 ) {
+  proved require is_ignored.size == @positions.size
+  proved require 0 <= first_atom <= @positions.size - slice.size
+  proved require not @has_arrived[first_atom..first_atom + slice.size].has(true)
+
+  claim @has_gained(old self, box, is_ignored, first_atom, slice)
+
   match box {
     :rectangular(size) => {
       for at, point in slice {
