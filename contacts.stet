@@ -42,6 +42,7 @@ pub type Tracker {
   claim @frame.positions.size == @topology.group_of.size
   claim @cutoffs.are_valid()
   claim if @phase is :filling(box) { box.is_valid() }
+  claim if @phase is :filling(_) { @frame.missing > 0 or @frame.positions.is_empty() }
   claim if @phase is :between_frames(some(_)) { @frame.missing == 0 and @ledger.frames > 0 }
   claim every method { @ledger.min_gap == old @ledger.min_gap }
   claim every method {
@@ -190,6 +191,21 @@ export fn Tracker.push_slice(
           and @frame.has_arrived[atom] == (old @frame.has_arrived)[atom]
       }
     }
+  }
+
+  // No position that could make a contact is accepted and then lost, even if it's a repeat.
+  claim if succeeds and old @phase is :filling(given) | :between_frames(some(given)) {
+    every at, point in positions {
+      atom = first_atom + at
+      @topology.is_ignored[atom] or given.is_same_place(@frame.positions[atom], point)
+    }
+  }
+
+  // A slice with nothing new changes nothing, unless it completes a frame that has no atoms.
+  claim if succeeds
+      and @topology.group_of.size > 0
+      and not (old @frame.has_arrived)[first_atom..stop].has(false) {
+    identical(self, old self)
   }
 
   // The frame stays open, in the same box, for as long as atoms are missing.
