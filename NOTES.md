@@ -30,7 +30,7 @@
 - A slice with nothing new changes nothing. It may come after its frame's last atom, until the next frame is begun or the run is finished, and is checked in its own frame's box. If that next frame is discarded, only an empty slice is accepted again.
 - An empty slice's `first_atom` may be from 0 to the number of atoms.
 - A slice is refused whole if it has a coordinate that isn't finite, even for an atom that's ignored or repeated.
-- A slice is refused whole if it repeats an atom in another place, unless that atom is ignored. That names the first such atom, and comes after every other reason.
+- A slice is refused whole if it repeats an atom in another place, unless that atom is ignored. README.md says which images count as the same place. The refusal names the first such atom, and comes after every other reason.
 - A system with no atoms still needs an empty slice to complete each frame.
 - A rectangular box accepts any finite position. A skewed one refuses a slice whole if a position is ua + vb + wc with u, v or w beyond a million either way, even for an atom that's ignored or repeated. That goes by the edges as they were given, names the first such atom, and comes after every reason but a repeat in another place.
 - A skewed box is refused if an edge's length isn't from 1e-15 to 1e15, if its angles aren't strictly between 0 and 180 or make no box, or if its volume is under a thousandth of the product of its lengths. The first of those that applies is the reason given, and a number that isn't finite counts as a bad length or angle. A call that's out of turn is refused for that, whatever its box.

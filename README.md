@@ -63,10 +63,20 @@ the kind that you want, and don't add them up.
 | `begin_frame(box)` | Opens the next frame in a rectangular box with these sides, and returns its number, counting from 0 |
 | `begin_frame_with_edges({a, b, c})` | The same, for a box with these three edge vectors. They may point any way, and be right- or left-handed |
 | `begin_frame_with_angles({a, b, c}, {alpha, beta, gamma})` | The same, from three lengths and three angles in degrees: alpha between b and c, beta between a and c, and gamma between a and b. Then a points along +x, b lies in the xy plane with positive y, and c has positive z |
-| `push_slice(frame, first_atom, positions, count)` | Adds consecutive atoms, which needn't be inside the box. Slices may be empty, and come in any order. The one that completes the frame returns the episodes that are now known to be over, which the tracker then forgets |
+| `push_slice(frame, first_atom, positions, count)` | Adds consecutive atoms, which needn't be inside the box. Slices may be empty, overlap, be sent again, and come in any order. The one that completes the frame returns the episodes that are now known to be over, which the tracker then forgets |
 | `discard_frame()` | Drops a frame that can't be completed. The next one takes its number, so make sure that no slice of the old one is still on its way |
 | `totals()`, `frames_completed()` | Say how many frames each contact has held in so far, and out of how many |
 | `finish()` | Ends the run, and returns the episodes that are still open |
+
+A slice's atoms that have already arrived are passed over, and the rest are added. One with nothing new
+changes nothing. It may even come after its frame's last atom, until the next frame is begun or the run
+is finished, and then reports no atoms missing and no episodes.
+
+**Send a repeated atom with the same coordinates.** If it's in another place, the slice is refused whole
+as `repeated_atom`, since the contacts would otherwise depend on which slice came first. An ignored
+atom may be anywhere. An exact image of the first position is accepted too, and the first is the one
+that's measured. But an image that has been rounded is another place, and in a skewed box the library's
+own rounding can make it one, as for an atom that's exactly halfway along an edge.
 
 A separation of fewer than `grace_frames` frames doesn't split an episode, but its frames aren't
 counted in the episode's `contact_frames` or in the totals. An episode is incomplete (`cut_by_start`
@@ -134,7 +144,11 @@ It's **proved**, for every input and in both kinds of box, that:
   across faces too. Rounding never makes it miss one.
 - A frame is recorded with just the `direct`, `bridged` and `either` contacts of the positions that
   were pushed, in the box that it was begun with, and with the run's groups, roles and cutoffs. So how
-  it was sliced makes no difference.
+  it was sliced makes no difference. A repeated atom keeps its first position, and unless it's ignored,
+  every copy that's accepted is in that same place, by a check that's only tested.
+- An atom counts once toward completing its frame, however often it's pushed. A slice that's sent again
+  right after it was accepted is accepted too. No slice with nothing new changes anything or returns an
+  episode, apart from the empty one that completes a frame in a system with no atoms.
 - Edges along +x, +y and +z, or three right angles, are accepted just when `begin_frame` would accept
   those sides, and then open the very same frame.
 - A separation shorter than the grace period never splits an episode, and any other always does.
@@ -168,11 +182,15 @@ The proofs stop at these, which are **only tested**:
 - **A skewed box's geometry,** which the claims also share with the code: telling it from a rectangular
   one, the edges that its angles give, and whether a length is in range, angles make a box, a box is
   nearly flat or an atom is too far.
+- **Whether a repeated atom is in the same place,** which the claims share with the code as well. It's
+  proved that the same coordinates always are. That an exact image is, and that any other place isn't,
+  is tested.
 - **Which lengths are valid.** It's proved that any from 1e-15 to 1e15 is, and that a valid one is
   positive and finite. The real limits, near 1e-154 and 1e154, are tested, and so is checking all three
   sides of a box.
 - The reason that a refusal gives.
 - That memory stays level over a long run, and that a skewed frame takes at most three times a cube's.
+  That allowing overlaps didn't slow other slices was measured once, and has no test.
 - The C++ wrapper, including threads that share a tracker under a lock, and its running out of memory.
 
 The proofs also rely on what Stet's standard library says of itself.
