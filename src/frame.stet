@@ -118,6 +118,7 @@ fn Frame.add_overlapping(
   }
 
   for at in 0..slice.size {
+    // The frame is as if the slice had ended here.
     invariant @has_gained(old self, box, is_ignored, first_atom, slice[..at])
 
     atom = first_atom + at
