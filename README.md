@@ -140,19 +140,21 @@ one in a cube, whichever edges describe it. So does one with a vast edge at righ
 
 It's **proved**, for every input and in both kinds of box, that:
 
-- The grid finds just the pairs of groups that a direct distance check of every pair of atoms would,
-  across faces too. Rounding never makes it miss one.
+- The grid finds just the pairs of groups that the library's direct distance check would, if it were
+  run on every pair of atoms, across faces too. The grid's own rounding never makes it miss one.
 - A frame is recorded with just the `direct`, `bridged` and `either` contacts of the positions that
-  were pushed, in the box that it was begun with, and with the run's groups, roles and cutoffs. So how
-  it was sliced makes no difference. A repeated atom keeps its first position, and unless it's ignored,
-  every copy that's accepted is in that same place, by a check that's only tested.
+  were pushed, in the box that it was begun with, and with the run's groups, roles and cutoffs.
+- A repeated atom keeps its first position. So how a frame is sliced makes no difference, as long as
+  each atom is always sent with the same coordinates.
 - An atom counts once toward completing its frame, however often it's pushed. A slice that's sent again
   right after it was accepted is accepted too. No slice with nothing new changes anything or returns an
   episode, apart from the empty one that completes a frame in a system with no atoms.
 - Edges along +x, +y and +z, or three right angles, are accepted just when `begin_frame` would accept
   those sides, and then open the very same frame.
 - A separation shorter than the grace period never splits an episode, and any other always does.
-- Each episode is returned exactly once, with the right first frame, last frame and count.
+- Each episode is returned exactly once, with the right first frame, last frame and count. One part of
+  that is only tested: that `push_slice` returns the episode that has just ended, and not an earlier
+  one of the same contact.
 - An episode is marked as incomplete exactly when the start or the end of the run may have cut it off.
 - Each contact that has held has one total, which is the number of frames that it held in. No other
   contact has one.
@@ -163,12 +165,15 @@ It's **proved**, for every input and in both kinds of box, that:
   changes nothing.
 - No index goes out of range, and no integer overflows, apart from the counters below.
 
-The proofs stop at these, which are **only tested**:
+The proofs stop at these, which are **only tested**. Where the claims share a step with the code, a
+mistake in that step would be in both, and the proofs would still pass.
 
 - **The direct distance check itself,** which the claims above share with the code. Along one axis
   of a rectangular box, it's proved to use the nearest image, to within 1e-14 of the offset plus the
   side, for sides from 1e-15 to 1e15 and offsets up to 1e15. Combining the three axes and comparing
-  with the cutoff is tested against a search of the images, in Stet and in C++.
+  with the cutoff is tested against a search of the images, in Stet and in C++. The check rounds, even in
+  a rectangular box. So a pair that's right at a cutoff may touch or not, depending on which image of an
+  atom was pushed first.
 - **Bringing a distant atom near a rectangular box.** A coordinate that's over 1,000 boxes out is
   replaced by its exact remainder before anything is measured, which keeps that bound to about 2e-11
   of a side. The claims share this step with the code too. It's tested against images worked out in
@@ -183,8 +188,9 @@ The proofs stop at these, which are **only tested**:
   one, the edges that its angles give, and whether a length is in range, angles make a box, a box is
   nearly flat or an atom is too far.
 - **Whether a repeated atom is in the same place,** which the claims share with the code as well. It's
-  proved that the same coordinates always are. That an exact image is, and that any other place isn't,
-  is tested.
+  proved that the same coordinates always pass this check, and that a repeat that fails it is refused,
+  unless the atom is ignored. It's tested that other places fail, and that exact images pass. But in a
+  skewed box some exact images fail too, and the tests leave those out.
 - **Which lengths are valid.** It's proved that any from 1e-15 to 1e15 is, and that a valid one is
   positive and finite. The real limits, near 1e-154 and 1e154, are tested, and so is checking all three
   sides of a box.
