@@ -1,0 +1,64 @@
+// Frames that are discarded, and the numbers of those that follow.
+
+import /contacts { Progress, Settings, Tracker }
+import /src/episodes { Episode }
+import /src/samples { at }
+import /src/space { BoxSize }
+import /src/touching { Contact, Cutoffs, Kind }
+
+const cube = BoxSize { x: 20.0, y: 20.0, z: 20.0 }
+const residue = at(2, 19, 5)
+
+// These are places for the ligand.
+const beside = at(2, 1, 5)
+const apart = at(2, 10, 15)
+
+fn start(grace_frames: Int) -> Tracker {
+  cutoffs = Cutoffs { direct: 4.0, bridge: 3.5 }
+  Tracker.new([:ligand, :protein], [0, 1], Settings { cutoffs, grace_frames })
+}
+
+test "a discarded frame's slice is refused, and makes no contact in the next frame" {
+  var tracker = start(1)
+  expect tracker.begin_frame(cube) == 0
+  _ = tracker.push_slice(0, 0, [beside])
+  tracker.discard_frame()
+  tracker.discard_frame()
+  expect tracker.begin_frame(BoxSize { ..cube, x: 0.0 }) fails :bad_box
+
+  number = tracker.begin_frame(cube)
+  expect tracker.push_slice(0, 0, [beside]) fails :frame_not_open(0)
+  expect tracker.push_slice(0, 0, []) fails :frame_not_open(0)
+  expect number == 1
+  expect tracker.push_slice(1, 1, [residue]).missing_atoms == 1
+  expect tracker.push_slice(1, 0, [apart]).missing_atoms == 0
+  expect tracker.frames_completed() == 1 and tracker.totals() == []
+}
+
+test "episodes go by the frames' numbers, and a discarded frame counts for nothing else" {
+  var tracker = start(2), ended = List<Episode>()
+  for frame in 0..8 {
+    expect tracker.begin_frame(cube) == frame and ended == []
+    match frame % 3 {
+      0 => tracker.discard_frame()
+      else => {
+        ligand = if frame is 1 | 4 { beside } else { apart }
+        ended = tracker.push_slice(frame, 0, [ligand, residue]).episodes
+      }
+    }
+  }
+
+  expect ended == [Kind.direct, Kind.either].map(kind => Episode {
+    contact: Contact { ligand: 0, protein: 1, kind },
+    first_frame: 1,
+    last_frame: 4,
+    contact_frames: 2,
+    cut_by_start: true,
+    cut_by_end: false,
+  })
+
+  expect tracker.push_slice(7, 0, [apart, residue]) == Progress { missing_atoms: 0, episodes: [] }
+  expect tracker.push_slice(6, 0, [apart, residue]) fails :frame_not_open(6)
+  expect tracker.frames_completed() == 5 and tracker.totals().map(total => total.frames) == [2, 2]
+  expect tracker.finish() == []
+}
