@@ -38,6 +38,8 @@ pub type Tracker {
   frame: Frame,
   ledger: Ledger,
   phase: Phase = :between_frames(none),
+  // The numbers of the frames that were discarded. Only the claims see this.
+  discarded: ProofOnly<List<Int>> = proof_only([]),
 }
   claim @frame.positions.size == @topology.group_of.size
   claim @cutoffs.are_valid()
@@ -49,6 +51,7 @@ pub type Tracker {
     identical(@topology, old @topology) and identical(@cutoffs, old @cutoffs)
   }
   claim every method except [push_slice] { identical(@ledger, old @ledger) }
+  claim every method except [discard_frame] { @discarded == old @discarded }
 
 // Starts a run. `roles` has an item for each group, and `group_of_atom` has each atom's group, as
 // an index into `roles`.
@@ -175,6 +178,9 @@ export fn Tracker.push_slice(
         (old @frame).accepts(given, @topology.is_ignored, first_atom, positions)
       })
 
+  // No position that was sent for a discarded frame is ever counted.
+  claim if @discarded.has(frame_number) { fails }
+
   claim if fails or is_just_completed { identical(self, old self) }
   claim if succeeds and is_just_completed { result == Progress { missing_atoms: 0, episodes: [] } }
 
@@ -275,12 +281,14 @@ export fn Tracker.push_slice(
 // Drops the open frame, if there is one. The next one takes its number, and starts with no atoms.
 export fn Tracker.discard_frame(edit self) {
   claim if old @phase is :filling(_) {
-    @phase is :between_frames(none)
+    @phase is :between_frames(none) and @discarded == old @discarded + [@ledger.frames]
   } else {
     identical(self, old self)
   }
 
-  if @phase is :filling(_) { @phase = :between_frames(none) }
+  if @phase is not :filling(_) { return }
+  @phase = :between_frames(none)
+  @discarded = proof_only(@discarded + [@ledger.frames])
 }
 
 // Ends the run, and returns the episodes that this cuts off. The totals can still be read.
