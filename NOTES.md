@@ -16,16 +16,16 @@
 10. An atom counts once toward completing its frame, however often it's pushed.
 11. Sending a slice again never counts a frame twice, or returns an episode twice.
 12. Callers whose slices never overlap work unedited, get the answers that they always have, and are no slower.
+13. No position sent for a discarded frame is ever counted.
 
 ## Other rules
 - Only a ligand group and a protein group make a contact. Two ligands, or two parts of the protein, never do.
 - A bridge is one water molecule, which may use a different atom for each end. A chain of two isn't a bridge.
 - A box may be steeply tilted, or thinner than the cutoff. Only the image of an atom that's truly nearest counts.
 - One frame is open at a time, and the atoms of any other are refused.
-- A discarded frame's number goes to the next, so a discarded frame isn't part of a separation.
 - A grace period of 0 acts like one of 1, since a separation lasts at least a frame.
 - The totals, and the episodes from each call, are sorted by ligand group, protein group and kind. A pair that has never touched has no total.
-- Each frame starts with no atoms, also one that takes a discarded frame's number.
+- Each frame starts with no atoms.
 - A slice may repeat atoms of its frame. Those are passed over, and the rest are added.
 - A slice with nothing new changes nothing. It may come after its frame's last atom, until the next frame is begun or the run is finished, and is checked in its own frame's box. If that next frame is discarded, only an empty slice is accepted again.
 - An empty slice's `first_atom` may be from 0 to the number of atoms.

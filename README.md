@@ -64,7 +64,7 @@ the kind that you want, and don't add them up.
 | `begin_frame_with_edges({a, b, c})` | The same, for a box with these three edge vectors. They may point any way, and be right- or left-handed |
 | `begin_frame_with_angles({a, b, c}, {alpha, beta, gamma})` | The same, from three lengths and three angles in degrees: alpha between b and c, beta between a and c, and gamma between a and b. Then a points along +x, b lies in the xy plane with positive y, and c has positive z |
 | `push_slice(frame, first_atom, positions, count)` | Adds consecutive atoms, which needn't be inside the box. Slices may be empty, overlap, be sent again, and come in any order. The one that completes the frame returns the episodes that are now known to be over, which the tracker then forgets |
-| `discard_frame()` | Drops a frame that can't be completed. The next one takes its number, so make sure that no slice of the old one is still on its way |
+| `discard_frame()` | Drops a frame that can't be completed. Its number is never used again, and any slice with that number is refused as `frame_not_open` |
 | `totals()`, `frames_completed()` | Say how many frames each contact has held in so far, and out of how many |
 | `finish()` | Ends the run, and returns the episodes that are still open |
 
@@ -81,6 +81,9 @@ own rounding can make it one, as for an atom that's exactly halfway along an edg
 A separation of fewer than `grace_frames` frames doesn't split an episode, but its frames aren't
 counted in the episode's `contact_frames` or in the totals. An episode is incomplete (`cut_by_start`
 or `cut_by_end`) if a contact in the frame just before or after the run would have belonged to it.
+An episode's `first_frame` and `last_frame` are the numbers that those frames were begun with. Apart from
+using up a number, a discarded frame counts for nothing: not in the frames completed, the totals or a
+separation, nor in whether an episode is incomplete.
 
 Bad input throws `contacts::Error`, or `std::invalid_argument` for a number that isn't a role.
 Threads that share a tracker need a lock. Running out of memory aborts the process, or throws
@@ -161,6 +164,7 @@ It's **proved**, for every input and in both kinds of box, that:
 - The totals, and the episodes from each call, are sorted by ligand group, protein group and kind.
 - A frame is counted just when its last atom is accepted, and a discarded one never is.
   `missing_atoms`, `frames_completed` and the number that `begin_frame` returns are right.
+- No slice with a discarded frame's number is ever accepted.
 - Each call is accepted exactly when its input is valid and it comes in turn. One that's refused
   changes nothing.
 - No index goes out of range, and no integer overflows, apart from the counters below.

@@ -38,6 +38,7 @@ pub type Tracker {
   frame: Frame,
   ledger: Ledger,
   phase: Phase = :between_frames(none),
+  frames_discarded: Size = 0,
   // The numbers of the frames that were discarded. Only the claims see this.
   discarded: ProofOnly<List<Int>> = proof_only([]),
 }
@@ -46,6 +47,11 @@ pub type Tracker {
   claim if @phase is :filling(box) { box.is_valid() }
   claim if @phase is :filling(_) { @frame.missing > 0 or @frame.positions.is_empty() }
   claim if @phase is :between_frames(some(_)) { @frame.missing == 0 and @ledger.frames > 0 }
+  claim @frames_discarded == @discarded.size
+  claim every number in @ledger.numbers { 0 <= number < @ledger.frames + @frames_discarded }
+  claim every number in @discarded {
+    number < @ledger.frames + @frames_discarded and not @ledger.numbers.has(number)
+  }
   claim every method { @ledger.min_gap == old @ledger.min_gap }
   claim every method {
     identical(@topology, old @topology) and identical(@cutoffs, old @cutoffs)
@@ -70,7 +76,9 @@ export fn Tracker.new(roles: [Role], group_of_atom: [Int], settings: Settings) -
   }
 
   claim if succeeds {
-    result.ledger.min_gap == max(settings.grace_frames, 1) and result.ledger.frames == 0
+    result.ledger.min_gap == max(settings.grace_frames, 1)
+      and result.ledger.frames == 0
+      and result.discarded.is_empty()
   }
 
   Settings { cutoffs, grace_frames } = settings
@@ -90,7 +98,8 @@ export fn Tracker.begin_frame(edit self, box: BoxSize) -> Int fails Problem {
   claim succeeds == (old @phase is :between_frames(_) and box.is_valid())
   claim if fails { identical(self, old self) } else { @frame.missing == @frame.positions.size }
   claim if succeeds {
-    result == @ledger.history.size and identical(@phase, Phase.filling(:rectangular(box)))
+    result == @ledger.history.size + @discarded.size
+      and identical(@phase, Phase.filling(:rectangular(box)))
   }
 
   @check_between_frames()
@@ -110,7 +119,7 @@ export fn Tracker.begin_frame_with_edges(edit self, box: BoxEdges) -> Int fails 
   claim succeeds == (old @phase is :between_frames(_) and is_valid)
   claim if fails { identical(self, old self) } else { @frame.missing == @frame.positions.size }
   claim if succeeds {
-    result == @ledger.history.size
+    result == @ledger.history.size + @discarded.size
       and identical(
         @phase,
         Phase.filling(
@@ -138,7 +147,7 @@ export fn Tracker.begin_frame_with_angles(edit self, lengths: BoxLengths, angles
   claim succeeds == (old @phase is :between_frames(_) and is_valid)
   claim if fails { identical(self, old self) } else { @frame.missing == @frame.positions.size }
   claim if succeeds {
-    result == @ledger.history.size
+    result == @ledger.history.size + @discarded.size
       and identical(
         @phase,
         Phase.filling(
@@ -162,9 +171,10 @@ export fn Tracker.push_slice(
   positions: [Point],
 ) -> Progress fails Problem {
   spec stop = first_atom + positions.size
-  spec is_open = old @phase is :filling(_) and frame_number == old @ledger.frames
+  spec is_open =
+    old @phase is :filling(_) and frame_number == old @ledger.frames + (old @discarded).size
   spec is_just_completed =
-    old @phase is :between_frames(_) and 0 <= frame_number == old @ledger.frames - 1
+    old @phase is :between_frames(_) and (old @ledger.numbers).last() == frame_number
   spec is_still_held = old @phase is :between_frames(some(_))
 
   claim succeeds
@@ -227,7 +237,7 @@ export fn Tracker.push_slice(
   // What's recorded is the contacts of those positions, in that box and with the run's cutoffs.
   claim if succeeds and result.missing_atoms == 0 and old @phase is :filling(given) {
     every contact: Contact {
-      @ledger.history[frame_number].has(contact)
+      @ledger.history[old @ledger.frames].has(contact)
         == touching.snapshot(@topology, @cutoffs, given, @frame.positions).has(contact)
     }
   }
@@ -238,9 +248,16 @@ export fn Tracker.push_slice(
     @ledger.frames == old @ledger.frames + Int(not @frame.has_arrived.has(false))
   }
 
+  claim @ledger.numbers
+    == if @ledger.frames > old @ledger.frames {
+      old @ledger.numbers + [frame_number]
+    } else {
+      old @ledger.numbers
+    }
+
   claim if succeeds {
     every episode in result.episodes {
-      episodes.is_episode(@ledger.history, @ledger.min_gap, episode)
+      episodes.is_episode(@ledger.history, @ledger.numbers, @ledger.min_gap, episode)
     }
   }
 
@@ -257,10 +274,10 @@ export fn Tracker.push_slice(
   }
 
   box = match @phase {
-    :filling(given) if frame_number == @ledger.frames => given
-    :between_frames(some(given)) if frame_number == @ledger.frames - 1 => given
+    :filling(given) if frame_number == @current_number() => given
+    :between_frames(some(given)) if @ledger.last_number == frame_number => given
     // A discarded frame has taken the place of this one's atoms, but an empty slice needs none.
-    :between_frames(none) if positions.is_empty() and 0 <= frame_number == @ledger.frames - 1 => {
+    :between_frames(none) if positions.is_empty() and @ledger.last_number == frame_number => {
       if not 0 <= first_atom <= @frame.positions.size { fail :slice_out_of_range }
       return Progress { missing_atoms: 0, episodes: [] }
     }
@@ -269,26 +286,28 @@ export fn Tracker.push_slice(
   }
 
   @frame.add(box, @topology.is_ignored, first_atom, positions)
-  if @frame.missing > 0 or frame_number < @ledger.frames {
+  if @frame.missing > 0 or @phase is :between_frames(_) {
     return Progress { missing_atoms: @frame.missing, episodes: [] }
   }
 
   found = touching.find_contacts(@topology, @cutoffs, box, @frame.positions)
   @phase = :between_frames(box)
-  Progress { missing_atoms: 0, episodes: @ledger.record(found) }
+  Progress { missing_atoms: 0, episodes: @ledger.record(frame_number, found) }
 }
 
-// Drops the open frame, if there is one. The next one takes its number, and starts with no atoms.
+// Drops the open frame, if there is one. Its number is never used again.
 export fn Tracker.discard_frame(edit self) {
   claim if old @phase is :filling(_) {
-    @phase is :between_frames(none) and @discarded == old @discarded + [@ledger.frames]
+    @phase is :between_frames(none) and @discarded == old @discarded + [(old self).current_number()]
   } else {
     identical(self, old self)
   }
 
   if @phase is not :filling(_) { return }
+  number = @current_number()
   @phase = :between_frames(none)
-  @discarded = proof_only(@discarded + [@ledger.frames])
+  @discarded = proof_only(@discarded + [number])
+  @frames_discarded += 1
 }
 
 // Ends the run, and returns the episodes that this cuts off. The totals can still be read.
@@ -323,8 +342,11 @@ fn Tracker.open_frame(edit self, box: PeriodicBox) -> Int {
 
   @frame.clear()
   @phase = :filling(box)
-  @ledger.frames
+  @current_number()
 }
+
+// The number of the open frame, or else of the next.
+fn Tracker.current_number(self) -> Int { @ledger.frames + @frames_discarded }
 
 fn Tracker.check_between_frames(self) fails Problem {
   match @phase {

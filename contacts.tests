@@ -59,10 +59,10 @@ test "a frame with atoms missing isn't counted, and has to be completed or disca
 
   tracker.discard_frame()
   expect tracker.play([bridged]) == []
-  expect spans(tracker.finish()) == [(:bridged, 0, 0), (:either, 0, 0)]
+  expect spans(tracker.finish()) == [(:bridged, 1, 1), (:either, 1, 1)]
 }
 
-test "a discarded frame leaves behind neither its atoms nor its box, and its number is used again" {
+test "a discarded frame leaves behind neither its atoms nor its box, and its number is skipped" {
   var tracker = three_atoms()
   _ = tracker.play([apart])
   expect tracker.begin_frame(BoxSize { ..box, x: 50.0 }) == 1
@@ -70,13 +70,13 @@ test "a discarded frame leaves behind neither its atoms nor its box, and its num
   tracker.discard_frame()
   expect tracker.push_slice(1, 2, apart[2..]) fails :frame_not_open(1)
 
-  expect tracker.begin_frame(box) == 1
-  expect tracker.push_slice(1, 3, []).missing_atoms == 3
-  expect tracker.push_slice(1, 2, direct[2..]).missing_atoms == 2
-  expect tracker.push_slice(1, 0, direct[..2]).missing_atoms == 0
+  expect tracker.begin_frame(box) == 2
+  expect tracker.push_slice(2, 3, []).missing_atoms == 3
+  expect tracker.push_slice(2, 2, direct[2..]).missing_atoms == 2
+  expect tracker.push_slice(2, 0, direct[..2]).missing_atoms == 0
   tracker.discard_frame()
   expect tracker.frames_completed() == 2
-  expect spans(tracker.finish()) == [(:direct, 1, 1), (:either, 1, 1)]
+  expect spans(tracker.finish()) == [(:direct, 2, 2), (:either, 2, 2)]
 }
 
 test "a slice has to be for the open frame, or the one that was just completed" {

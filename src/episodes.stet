@@ -7,7 +7,7 @@ import ./touching { Contact }
 // A stretch of contact, in which every separation is shorter than the grace period.
 pub data Episode {
   contact: Contact,
-  // The first and last frames in which the groups touched.
+  // The numbers of the first and last frames in which the groups touched.
   first_frame: Int,
   last_frame: Int,
   // How many frames they touched in, which leaves out the separations.
@@ -21,24 +21,33 @@ pub data Episode {
 // How many frames a contact has held in so far.
 pub data Total { contact: Contact, frames: Int }
 
+// A completed frame. Separations go by its index among those, and episodes give its number. The two
+// differ once a frame has been discarded.
+type FrameId { index: Int, number: Int }
+
 // What's known so far of an episode that may still go on.
-type Stretch { first_frame: Int, last_frame: Int, contact_frames: Int }
+type Stretch { first: FrameId, last: FrameId, contact_frames: Int }
 
 pub type Ledger {
   // The shortest separation that ends an episode.
   pub readonly min_gap: Int,
   pub readonly frames: Size = 0,
+  // The number of the frame that was recorded last.
+  pub readonly last_number: Int? = none,
   open: Map<Contact, Stretch> = Map(),
   counts: Map<Contact, Int> = Map(),
-  // Every frame's contacts. Only the claims see this, and it's never stored.
+  // Every frame's contacts and number. Only the claims see these, and they're never stored.
   pub readonly history: ProofOnly<List<Set<Contact>>> = proof_only([]),
+  pub readonly numbers: ProofOnly<List<Int>> = proof_only([]),
 }
-  claim @min_gap >= 1 and @frames == @history.size
+  claim @min_gap >= 1 and @frames == @history.size == @numbers.size
+  claim @last_number == @numbers.last()
   claim every contact: Contact {
     (@counts.get(contact) else 0) == frames_held(@history, contact)
   }
   claim every contact: Contact { @counts.get(contact) != 0 }
   claim every contact: Contact { is_tracked(@history, @min_gap, contact, @open.get(contact)) }
+  claim every contact: Contact { is_numbered(@numbers, @open.get(contact)) }
 
 pub fn Ledger.new(grace_frames: Int) -> Ledger {
   require grace_frames >= 0
@@ -49,10 +58,11 @@ pub fn Ledger.new(grace_frames: Int) -> Ledger {
 }
 
 // Adds the next frame, and returns the episodes that no later frame could extend.
-pub fn Ledger.record(edit self, contacts: Set<Contact>) -> List<Episode> {
+pub fn Ledger.record(edit self, number: Int, contacts: Set<Contact>) -> List<Episode> {
   claim identical(@history, old @history + [contacts]) and @min_gap == old @min_gap
+  claim @numbers == old @numbers + [number]
   claim every episode in result {
-    is_episode(@history, @min_gap, episode) and not episode.cut_by_end
+    is_episode(@history, @numbers, @min_gap, episode) and not episode.cut_by_end
   }
 
   // Each episode comes out once, in the frame that makes the separation after it long enough.
@@ -64,21 +74,30 @@ pub fn Ledger.record(edit self, contacts: Set<Contact>) -> List<Episode> {
   claim is_in_order(result.map(episode => episode.contact))
 
   spec before = self
-  (frame, min_gap) = (@frames, @min_gap)
+  (frame, min_gap) = (FrameId { index: @frames, number }, @min_gap)
   extend_all(edit @open, contacts, frame)
   count_all(edit @counts, contacts)
-  ended = remove_ended(edit @open, frame - min_gap)
+  ended = remove_ended(edit @open, frame.index - min_gap)
   @frames += 1
+  @last_number = number
   @history = proof_only(@history + [contacts])
+  @numbers = proof_only(@numbers + [number])
 
   prove every contact: Contact {
     is_tracked(@history, min_gap, contact, @open.get(contact))
       and ended.has(contact) == has_just_ended(@history, min_gap, contact)
       and if ended.get(contact) is some(stretch) {
-        is_episode(@history, min_gap, episode_of(contact, stretch, min_gap, false))
+        is_numbered(@numbers, stretch)
+          and is_episode_between(
+            @history,
+            min_gap,
+            episode_of(contact, stretch, min_gap, false),
+            stretch.first.index,
+            stretch.last.index,
+          )
       }
   } by {
-    one_more_frame(before.history, contacts, min_gap, contact, before.open.get(contact))
+    one_more_frame(before.history, contacts, number, min_gap, contact, before.open.get(contact))
   }
 
   episodes_of(ended, min_gap, cut_by_end: false)
@@ -87,7 +106,7 @@ pub fn Ledger.record(edit self, contacts: Set<Contact>) -> List<Episode> {
 // Returns the episodes that are cut off if the run ends now.
 pub fn Ledger.unfinished(self) -> List<Episode> {
   claim every episode in result {
-    is_episode(@history, @min_gap, episode) and episode.cut_by_end
+    is_episode(@history, @numbers, @min_gap, episode) and episode.cut_by_end
   }
 
   claim every contact: Contact {
@@ -106,14 +125,14 @@ pub fn Ledger.totals(self) -> List<Total> {
   @counts.map((contact, frames) => Total { contact, frames }).sorted_by(it => order(it.contact))
 }
 
-fn extended(before: Stretch?, frame: Int) -> Stretch {
-  var stretch = before else Stretch { first_frame: frame, last_frame: frame, contact_frames: 0 }
-  stretch.last_frame = frame
+fn extended(before: Stretch?, frame: FrameId) -> Stretch {
+  var stretch = before else Stretch { first: frame, last: frame, contact_frames: 0 }
+  stretch.last = frame
   stretch.contact_frames += 1
   stretch
 }
 
-fn extend_all(edit open: Map<Contact, Stretch>, contacts: Set<Contact>, frame: Int) {
+fn extend_all(edit open: Map<Contact, Stretch>, contacts: Set<Contact>, frame: FrameId) {
   claim every contact: Contact {
     if contacts.has(contact) {
       open.get(contact) == extended((old open).get(contact), frame)
@@ -134,18 +153,18 @@ fn count_all(edit counts: Map<Contact, Int>, contacts: Set<Contact>) {
   for contact in contacts { counts.get_or_insert(contact, 0) += 1 }
 }
 
-// Takes out the stretches that have had no contact after `frame`.
-fn remove_ended(edit open: Map<Contact, Stretch>, frame: Int) -> Map<Contact, Stretch> {
+// Takes out the stretches that have had no contact after the frame with this index.
+fn remove_ended(edit open: Map<Contact, Stretch>, index: Int) -> Map<Contact, Stretch> {
   claim every contact: Contact {
-    if (old open).get(contact) is some(stretch) and stretch.last_frame <= frame {
+    if (old open).get(contact) is some(stretch) and stretch.last.index <= index {
       result.get(contact) == stretch and not open.has(contact)
     } else {
       open.get(contact) == (old open).get(contact) and not result.has(contact)
     }
   }
 
-  ended = open.filter((_, stretch) => stretch.last_frame <= frame)
-  open.retain((_, stretch) => stretch.last_frame > frame)
+  ended = open.filter((_, stretch) => stretch.last.index <= index)
+  open.retain((_, stretch) => stretch.last.index > index)
   ended
 }
 
@@ -168,8 +187,9 @@ fn episodes_of(stretches: Map<Contact, Stretch>, min_gap: Int, cut_by_end: Bool)
 }
 
 fn episode_of(contact: Contact, stretch: Stretch, min_gap: Int, cut_by_end: Bool) -> Episode {
-  Stretch { first_frame, last_frame, contact_frames } = stretch
-  cut_by_start = first_frame < min_gap
+  Stretch { first, last, contact_frames } = stretch
+  (first_frame, last_frame) = (first.number, last.number)
+  cut_by_start = first.index < min_gap
   Episode { contact, first_frame, last_frame, contact_frames, cut_by_start, cut_by_end }
 }
 

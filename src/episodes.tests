@@ -1,11 +1,12 @@
 fn with_residue(protein: Int) -> Contact { Contact { ligand: 0, protein, kind: :direct } }
 
-// Plays a run in which '#' is a frame of contact. In the result, < and > mark ends that are cut
-// off.
+// Plays a run in which '#' is a frame of contact, and 'x' is a discarded one. In the result, < and
+// > mark ends that are cut off.
 fn play(grace_frames: Int, timeline: Str) -> Text {
   var ledger = Ledger.new(grace_frames), found = List<Episode>()
-  for mark in timeline.bytes {
-    found.append(ledger.record(if mark == '#' { Set.of([with_residue(1)]) } else { Set() }))
+  for number, mark in timeline.bytes {
+    if mark == 'x' { continue }
+    found.append(ledger.record(number, if mark == '#' { Set.of([with_residue(1)]) } else { Set() }))
   }
 
   (found + ledger.unfinished())
@@ -24,6 +25,9 @@ test play {
   3, "...#..#..."              => "3-6 (2)"
   3, "...#...#..."             => "3-3 (1), 7-7 (1)"
   3, "..#...#.."               => "<2-2 (1), 6-6> (1)"
+  3, "...#.xx.#..."            => "3-8 (2)"
+  3, "xx..#...#x.x."           => "<4-4 (1), 8-8> (1)"
+  1, ".#xxx#."                 => "1-5 (2)"
   1, "#.##.#"                  => "<0-0 (1), 2-3 (2), 5-5> (1)"
   0, "#.##.#"                  => "<0-0 (1), 2-3 (2), 5-5> (1)"
   Int.max_value(), "..#....#." => "<2-7> (2)"
@@ -31,9 +35,9 @@ test play {
 
 test "an episode is emitted as soon as the grace period has passed" {
   var ledger = Ledger.new(2)
-  expect ledger.record(Set.of([with_residue(2), with_residue(1)])) == []
-  expect ledger.record(Set()) == []
-  expect ledger.record(Set()).map(episode => episode.contact.protein) == [1, 2]
+  expect ledger.record(0, Set.of([with_residue(2), with_residue(1)])) == []
+  expect ledger.record(1, Set()) == []
+  expect ledger.record(2, Set()).map(episode => episode.contact.protein) == [1, 2]
   expect ledger.open.is_empty()
 }
 
@@ -48,9 +52,9 @@ test "episodes and totals are sorted by ligand, then by protein, then by kind" {
   ]
 
   var ledger = Ledger.new(1)
-  expect ledger.record(Set.of(in_order.reversed())) == []
+  expect ledger.record(0, Set.of(in_order.reversed())) == []
   expect ledger.unfinished().map(episode => episode.contact) == in_order
-  expect ledger.record(Set()).map(episode => episode.contact) == in_order
+  expect ledger.record(1, Set()).map(episode => episode.contact) == in_order
   expect ledger.totals() == in_order.map(contact => Total { contact, frames: 1 })
 }
 
@@ -82,8 +86,8 @@ type Grace = Int where 0 <= it <= 5
 
 fn check_against_model(run: [List<Residue>], grace: Int) {
   var ledger = Ledger.new(grace), found = List<Episode>()
-  for residues in run {
-    found.append(ledger.record(Set.of(residues.map(r => with_residue(r)))))
+  for number, residues in run {
+    found.append(ledger.record(number, Set.of(residues.map(r => with_residue(r)))))
   }
 
   found.append(ledger.unfinished())

@@ -1,4 +1,5 @@
 // Says what episodes and totals are, in terms of a run's whole history. Only the claims use this.
+// A frame here is an index into the history, which leaves out the discarded ones.
 
 part of episodes
 
@@ -55,10 +56,32 @@ spec fn is_stretch(
     }
 }
 
+// The episode gives the numbers of its first and last frames.
+pub spec fn is_episode(
+  history: [Set<Contact>],
+  numbers: [Int],
+  min_gap: Int,
+  episode: Episode,
+) -> Bool {
+  any first in 0..numbers.size {
+    any last in 0..numbers.size {
+      numbers[first] == episode.first_frame
+        and numbers[last] == episode.last_frame
+        and is_episode_between(history, min_gap, episode, first, last)
+    }
+  }
+}
+
 // An episode is a stretch that can't be made longer. It's cut off where a contact just outside the
 // run would have made it longer.
-pub spec fn is_episode(history: [Set<Contact>], min_gap: Int, episode: Episode) -> Bool {
-  (contact, first, last) = (episode.contact, episode.first_frame, episode.last_frame)
+spec fn is_episode_between(
+  history: [Set<Contact>],
+  min_gap: Int,
+  episode: Episode,
+  first: Int,
+  last: Int,
+) -> Bool {
+  contact = episode.contact
   is_stretch(history, min_gap, contact, first, last)
     and is_apart(history, contact, last + 1, last + 1 + min_gap)
     and episode.contact_frames == frames_held(history[first..last + 1], contact)
@@ -78,7 +101,7 @@ spec fn is_latest(
   contact: Contact,
   stretch: Stretch,
 ) -> Bool {
-  (first, last) = (stretch.first_frame, stretch.last_frame)
+  (first, last) = (stretch.first.index, stretch.last.index)
   is_stretch(history, min_gap, contact, first, last)
     and stretch.contact_frames == frames_held(history[first..], contact)
     and is_apart(history, contact, last + 1, history.size)
@@ -92,7 +115,12 @@ spec fn is_tracked(
   open: Stretch?,
 ) -> Bool {
   stretch = open else return is_apart(history, contact, history.size - min_gap, history.size)
-  is_latest(history, min_gap, contact, stretch) and history.size - stretch.last_frame <= min_gap
+  is_latest(history, min_gap, contact, stretch) and history.size - stretch.last.index <= min_gap
+}
+
+spec fn is_numbered(numbers: [Int], open: Stretch?) -> Bool {
+  Stretch { first, last, contact_frames: _ } = open else return true
+  numbers.get(first.index) == first.number and numbers.get(last.index) == last.number
 }
 
 proof fn latest_is_episode(
@@ -102,16 +130,19 @@ proof fn latest_is_episode(
   stretch: Stretch,
 ) {
   require 1 <= min_gap <= Int.max_value(), is_latest(history, min_gap, contact, stretch)
-  claim is_episode(
+  claim is_episode_between(
     history,
     min_gap,
-    episode_of(contact, stretch, min_gap, stretch.last_frame + min_gap >= history.size),
+    episode_of(contact, stretch, min_gap, stretch.last.index + min_gap >= history.size),
+    stretch.first.index,
+    stretch.last.index,
   )
 }
 
 proof fn one_more_frame(
   history: [Set<Contact>],
   contacts: Set<Contact>,
+  number: Int,
   min_gap: Int,
   contact: Contact,
   open: Stretch?,
@@ -122,13 +153,15 @@ proof fn one_more_frame(
 
   spec next = history + [contacts]
   claim if contacts.has(contact) {
-    is_latest(next, min_gap, contact, extended(open, history.size))
+    is_latest(next, min_gap, contact, extended(open, FrameId { index: history.size, number }))
   } else if open is some(stretch) {
     is_latest(next, min_gap, contact, stretch)
-      and is_episode(
+      and is_episode_between(
         next,
         min_gap,
-        episode_of(contact, stretch, min_gap, stretch.last_frame + min_gap >= next.size),
+        episode_of(contact, stretch, min_gap, stretch.last.index + min_gap >= next.size),
+        stretch.first.index,
+        stretch.last.index,
       )
   } else {
     is_apart(next, contact, history.size - min_gap, next.size)

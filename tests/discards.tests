@@ -62,3 +62,38 @@ test "episodes go by the frames' numbers, and a discarded frame counts for nothi
   expect tracker.frames_completed() == 5 and tracker.totals().map(total => total.frames) == [2, 2]
   expect tracker.finish() == []
 }
+
+type Step = touch | stay_apart | discard
+
+test "discarded frames only change a run's numbers, however their slices are resent" (
+  steps: List<Step>,
+) {
+  grace_frames = each(1, 3)
+  var tracker = start(grace_frames), ended = List<Episode>(), discarded = List<Int>()
+  var plain = start(grace_frames), expected = List<Episode>(), numbers = List<Int>()
+  for number, step in steps {
+    expect tracker.begin_frame(cube) == number
+    ligand = if step is :stay_apart { apart } else { beside }
+    _ = tracker.push_slice(number, 0, [ligand])
+    if step is :discard {
+      tracker.discard_frame()
+      discarded.push(number)
+    } else {
+      ended.append(tracker.push_slice(number, 1, [residue]).episodes)
+      expected.append(plain.push_slice(plain.begin_frame(cube), 0, [ligand, residue]).episodes)
+      numbers.push(number)
+    }
+
+    for stale in discarded {
+      expect tracker.push_slice(stale, 0, [beside]) fails :frame_not_open(_)
+      expect tracker.push_slice(stale, 0, []) fails :frame_not_open(_)
+    }
+  }
+
+  expect tracker.totals() == plain.totals() and tracker.frames_completed() == numbers.size
+  expect ended + tracker.finish() == (expected + plain.finish()).map(episode => Episode {
+    ..episode,
+    first_frame: numbers[episode.first_frame],
+    last_frame: numbers[episode.last_frame],
+  })
+}

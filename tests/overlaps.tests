@@ -93,13 +93,13 @@ test "slices may overlap in a skewed box" {
   expect totals(tracker) == once_in_each_way(p)
 }
 
-test "a frame that takes a discarded one's number starts with no atoms" {
+test "a frame that follows a discarded one starts with no atoms" {
   var tracker = start()
   _ = push(edit tracker, 0, 2, each(atoms, with_atom(q, at(9, 9, 9))))
   tracker.discard_frame()
-  expect tracker.begin_frame(cube) == 0
-  expect push(edit tracker, 1, 4) == 1
-  expect push(edit tracker, 0, 1) == 0
+  expect tracker.begin_frame(cube) == 1
+  expect tracker.push_slice(1, 1, atoms[1..]).missing_atoms == 1
+  expect tracker.push_slice(1, 0, atoms[..2]).missing_atoms == 0
   expect totals(tracker) == once_in_each_way(q)
 }
 
