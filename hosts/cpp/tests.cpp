@@ -251,6 +251,8 @@ std::string refusal(Call call) {
   return "accepted";
 }
 
+const std::string out_of_range = "the slice has atoms that the system doesn't";
+
 void test_bad_groups_are_refused() {
   Settings settings{{1, 1}, 2};
   CHECK(refusal([&] { Tracker({contacts_Role_ligand}, {0, 1}, settings); }) ==
@@ -272,7 +274,7 @@ void test_a_tracker_survives_refusals_and_a_move() {
   CHECK(push(0, 0, good) == "accepted");
   CHECK(push(0, 0, good + 1) == "atom 0 has already been pushed in this frame, in another place");
   CHECK(push(1, 1, good) == "frame 1 isn't open");
-  CHECK(push(0, INT64_MAX, good) == "the slice has atoms that the system doesn't");
+  CHECK(push(0, INT64_MAX, good) == out_of_range);
   CHECK(push(0, 1, &bad) == "atom 1 has a coordinate that isn't finite");
   CHECK(refusal([&] { return tracker.finish(); }) == "the open frame still lacks 1 atom");
 
@@ -282,6 +284,29 @@ void test_a_tracker_survives_refusals_and_a_move() {
   std::vector<Episode> episodes = moved.finish();
   CHECK(episodes.size() == 2 && episodes[0].cut_by_start && episodes[0].cut_by_end);
   CHECK(moved.frames_completed() == 1);
+}
+
+Tracker five_atoms() {
+  return Tracker({contacts_Role_ligand, contacts_Role_protein}, {0, 1, 1, 1, 1}, {{4, 3.5}, 1});
+}
+
+void test_bad_counts_are_refused() {
+  std::vector<Point> buffer(8);
+  Tracker tracker = five_atoms();
+  auto push = [&](int64_t frame, int64_t atom, int64_t count) {
+    return refusal([&] { return tracker.push_slice(frame, atom, &buffer[atom], count); });
+  };
+
+  CHECK(tracker.begin_frame({20, 20, 20}) == 0);
+  CHECK(push(0, 0, -1) == out_of_range);
+  CHECK(push(0, 6, -1) == out_of_range);
+  CHECK(push(0, 0, 1000) == out_of_range);
+  CHECK(push(0, 0, int64_t(1) << 59) == out_of_range);
+  CHECK(push(0, 2, 4) == out_of_range);
+  CHECK(push(9, 0, -1) == "frame 9 isn't open");
+  CHECK(push(0, 0, 5) == "accepted" && tracker.frames_completed() == 1);
+  CHECK(tracker.finish().size() == 2);
+  CHECK(push(0, 0, -1) == "the run has finished");
 }
 
 void test_skewed_refusals_say_why() {
@@ -316,5 +341,6 @@ int main() {
   test_random_runs_match_the_reference(8, nearest_by_formula, /*is_skewed=*/true);
   test_skewed_refusals_say_why();
   test_bad_groups_are_refused();
+  test_bad_counts_are_refused();
   test_a_tracker_survives_refusals_and_a_move();
 }
