@@ -309,6 +309,54 @@ void test_bad_counts_are_refused() {
   CHECK(push(0, 0, -1) == "the run has finished");
 }
 
+// Tries each slice of the frame that reaches beyond the five atoms, wherever its buffer lies.
+void check_slices_beyond_the_atoms(Tracker& tracker, int64_t frame, const std::string& reason,
+                                   const std::string& reason_if_empty) {
+  std::vector<int64_t> numbers = {1000, INT64_MIN, INT64_MAX};
+  for (int64_t small = -7; small <= 7; ++small) numbers.push_back(small);
+  for (int bit : {31, 32, 47, 48, 59, 61}) numbers.push_back(int64_t(1) << bit);
+
+  // A large count reaches the tracker from a buffer that lies before it. The last buffer is null.
+  const std::vector<Point> on_heap(8);
+  const Point on_stack[8] = {};
+  static const Point in_program[8] = {};
+  for (const Point* buffer : std::vector<const Point*>{on_heap.data(), on_stack, in_program, {}}) {
+    for (int64_t atom : numbers) {
+      for (int64_t count : numbers) {
+        if (0 <= atom && 0 <= count && count <= 5 - atom) continue;
+        CHECK(refusal([&] { return tracker.push_slice(frame, atom, buffer, count); }) ==
+              (count == 0 ? reason_if_empty : reason));
+      }
+    }
+  }
+}
+
+void test_no_slice_beyond_the_atoms_is_accepted_or_aborts() {
+  Tracker tracker = five_atoms();
+  auto check = [&](int64_t frame, const std::string& reason) {
+    check_slices_beyond_the_atoms(tracker, frame, reason, reason);
+  };
+
+  check(0, "frame 0 isn't open");
+  tracker.begin_frame({20, 20, 20});
+  check(0, out_of_range);
+  check(1, "frame 1 isn't open");
+
+  const Point atoms[5] = {};
+  CHECK(tracker.push_slice(0, 0, atoms, 4).missing_atoms == 1);
+  CHECK(tracker.push_slice(0, 4, atoms, 1).missing_atoms == 0);
+  check(0, out_of_range);
+
+  // After a discard, the frame before is only open to an empty slice.
+  tracker.begin_frame({20, 20, 20});
+  tracker.discard_frame();
+  check_slices_beyond_the_atoms(tracker, 0, "frame 0 isn't open", out_of_range);
+  check(1, "frame 1 isn't open");
+
+  CHECK(tracker.finish().size() == 2);
+  check(0, "the run has finished");
+}
+
 void test_skewed_refusals_say_why() {
   Tracker tracker({contacts_Role_ligand, contacts_Role_protein}, {0, 1}, {{4, 3.5}, 3});
   auto with_edge = [&](Point c) {
@@ -341,6 +389,7 @@ int main() {
   test_random_runs_match_the_reference(8, nearest_by_formula, /*is_skewed=*/true);
   test_skewed_refusals_say_why();
   test_bad_groups_are_refused();
+  test_no_slice_beyond_the_atoms_is_accepted_or_aborts();
   test_bad_counts_are_refused();
   test_a_tracker_survives_refusals_and_a_move();
 }
