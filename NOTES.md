@@ -17,6 +17,7 @@
 11. Sending a slice again never counts a frame twice, or returns an episode twice.
 12. Callers whose slices never overlap work unedited, get the answers that they always have, and are no slower.
 13. No position sent for a discarded frame is ever counted.
+14. A slice that reaches beyond the system's atoms is refused, and never brings the simulator down.
 
 ## Other rules
 - Only a ligand group and a protein group make a contact. Two ligands, or two parts of the protein, never do.

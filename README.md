@@ -86,6 +86,9 @@ using up a number, a discarded frame counts for nothing: not in the frames compl
 separation, nor in whether an episode is incomplete.
 
 Bad input throws `contacts::Error`, or `std::invalid_argument` for a number that isn't a role.
+A slice that reaches beyond the system's atoms is refused as `slice_out_of_range`, whatever its count,
+and its buffer isn't read. Any other needs a buffer that really holds `count` positions. That check is
+in contacts.hpp, so a caller that uses the generated contacts.h directly has to pass true sizes.
 Threads that share a tracker need a lock. Running out of memory aborts the process, or throws
 `std::bad_alloc` from a call that has changed nothing.
 
@@ -201,7 +204,8 @@ mistake in that step would be in both, and the proofs would still pass.
 - The reason that a refusal gives.
 - That memory stays level over a long run, and that a skewed frame takes at most three times a cube's.
   That allowing overlaps didn't slow other slices was measured once, and has no test.
-- The C++ wrapper, including threads that share a tracker under a lock, and its running out of memory.
+- The C++ wrapper, including its refusal of bad counts, threads that share a tracker under a lock, and
+  its running out of memory.
 
 The proofs also rely on what Stet's standard library says of itself.
 

@@ -68,7 +68,8 @@ struct Error : std::runtime_error {
 class Tracker {
  public:
   Tracker(const std::vector<Role>& roles, const std::vector<std::int64_t>& group_of_atom,
-          const Settings& settings) {
+          const Settings& settings)
+      : atom_count_(group_of_atom.size()) {
     // A Role is only a byte in C, and the library would abort on one that names no case.
     for (Role role : roles) {
       if (role > contacts_Role_ignored) throw std::invalid_argument("a group's role is unknown");
@@ -97,6 +98,15 @@ class Tracker {
 
   [[nodiscard]] Progress push_slice(std::int64_t frame, std::int64_t first_atom,
                                     const Point* positions, std::size_t count) {
+    // The library aborts on a size that can't be true. So a slice that reaches beyond the atoms is
+    // swapped for a real one that's just as out of range, and the library chooses the reason.
+    if (count > atom_count_ || std::uint64_t(first_atom) > atom_count_ - count) {
+      static constexpr Point stand_in{};
+      first_atom = -1;
+      positions = &stand_in;
+      count = count == 0 ? 0 : 1;
+    }
+
     auto result = contacts_Tracker_push_slice(handle_.get(), frame, first_atom, {positions, count});
     if (result.kind == contacts_ProgressOrProblem_failed) throw Error(result.failed);
     return {result.ok.missing_atoms,
@@ -130,6 +140,7 @@ class Tracker {
     }
   };
 
+  std::size_t atom_count_;
   std::unique_ptr<contacts_Tracker, Deleter> handle_;
 };
 
