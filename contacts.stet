@@ -217,6 +217,15 @@ export fn Tracker.push_slice(
     }
   }
 
+  // In a rectangular box, an atom is kept just as it would be if this copy had come first.
+  claim if succeeds
+      and old @phase is :filling(:rectangular(size)) | :between_frames(some(:rectangular(size))) {
+    every at, point in positions {
+      atom = first_atom + at
+      @topology.is_ignored[atom] or identical(@frame.positions[atom], size.bring_near(point))
+    }
+  }
+
   // A slice with nothing new changes nothing, unless it completes a frame that has no atoms.
   claim if succeeds
       and @topology.group_of.size > 0

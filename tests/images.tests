@@ -1,5 +1,7 @@
 // Atoms that are pushed at other images of their positions.
 
+import math
+import random
 import /contacts { Settings, Tracker }
 import /src/samples { at }
 import /src/space { BoxSize, Point }
@@ -44,4 +46,52 @@ test "an image that's a thousand vast sides away is measured as finely as one in
   for x in [3.99, -3.99] { expect touches(cube(1e15), 4.0, [residue], on_x(x)) }
   for x in [4.06, -4.06, 60.0] { expect not touches(cube(1e15), 4.0, [residue], on_x(x)) }
   expect not touches(cube(1e9), 4.0, [on_x(1e12)], on_x(4.00006))
+}
+
+// An axis on which two atoms are close. Its side and `first` are whole numbers of `unit`, and small
+// enough that `first` has exact images for thousands of boxes around.
+type Line { unit: F64, side: F64, first: F64, second: F64 }
+
+fn Line.new(edit rng: random.Rng, unit: F64) -> Line {
+  side = F64(8 + rng.below(1 << (3 + rng.below(37))))
+
+  // Half of the pairs are at the middle of the box or at a face, where images part ways.
+  place = [0.0, 0.5, rng.float(), rng.float()][rng.below(4)]
+  first = (side * place).round() + F64(rng.below(3) - 1)
+  Line { unit, side: side * unit, first: first * unit, second: (first + rng.normal()) * unit }
+}
+
+fn Line.image_of_first(self, edit rng: random.Rng) -> F64 {
+  limit = [1, 3, 4000][rng.below(3)]
+  @first + @side * F64(rng.below(2 * limit + 1) - limit)
+}
+
+// Returns the offset between the nearest images, which is only rounded once.
+fn Line.gap(self) -> F64 {
+  boxes = ((@second - @first) / @side).round()
+  math.exact_dot([1.0, -1.0, -boxes], [@second, @first, @side])
+}
+
+test "exact images touch alike, and rounding only matters within 1e-15 of the cutoff" (seed: u32) {
+  var rng = random.new(seed)
+  for _ in 0..20 {
+    unit = F64(2).powi([-400, -33, 0, 0, 400][rng.below(5)])
+    (x, y, z) = (Line.new(edit rng, unit), Line.new(edit rng, unit), Line.new(edit rng, unit))
+    box = BoxSize { x: x.side, y: y.side, z: z.side }
+    (first, second) = (at(x.first, y.first, z.first), at(x.second, y.second, z.second))
+    images = List.filled_by(2, _ => {
+      at(x.image_of_first(edit rng), y.image_of_first(edit rng), z.image_of_first(edit rng))
+    })
+
+    distance = at(x.gap(), y.gap(), z.gap()).length()
+    for cutoff in [distance.nextafter(0.0), distance, distance.nextafter(F64.infinity())] {
+      expected = touches(box, cutoff, [first], second)
+      expect touches(box, cutoff, images, second) == expected
+      expect touches(box, cutoff, images.reversed(), second) == expected
+      expect touches(box, cutoff, [second], images[0]) == expected
+    }
+
+    expect touches(box, distance * (1.0 + 1e-15), images, second)
+    expect not touches(box, distance * (1.0 - 1e-15), images, second)
+  }
 }
