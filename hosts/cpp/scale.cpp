@@ -7,6 +7,7 @@
 #include <cmath>
 #include <optional>
 #include <random>
+#include <tuple>
 
 #include "check.hpp"
 #include "contacts.hpp"
@@ -136,6 +137,51 @@ void time_skewed_boxes(int atoms, int ligands, int frames) {
   compare_with_cube("  with the water ignored", slab, cube, frames);
 }
 
+// Returns the milliseconds that the system's first frame takes, and the contacts in it.
+std::pair<double, std::vector<std::tuple<int64_t, int64_t, Kind>>> one_frame(const System& system) {
+  Tracker tracker(system.roles, system.group_of_atom, {{4.0, 3.5}, 5});
+  auto start = std::chrono::steady_clock::now();
+  int64_t frame = tracker.begin_frame_with_edges(*system.edges);
+  (void)tracker.push_slice(frame, 0, system.positions.data(), system.positions.size());
+  std::chrono::duration<double, std::milli> elapsed = std::chrono::steady_clock::now() - start;
+
+  std::vector<std::tuple<int64_t, int64_t, Kind>> found;
+  for (auto [contact, frames] : tracker.totals()) {
+    found.emplace_back(contact.ligand, contact.protein, contact.kind);
+  }
+  return {elapsed.count(), found};
+}
+
+// One water atom flies off along a vast edge. The box is rectangular if it has no tilt.
+void time_stray_atom(const char* name, double tilt) {
+  System system(1'000'000, 100);
+  system.edges = {{215, 0, 0}, {tilt, 215, 0}, {0, 0, 1e12}};
+
+  // No ligand is near this atom along x and y, so it's in no bridge at any height.
+  auto is_clear = [&](Point atom) {
+    auto ligands = system.positions.begin();
+    return std::all_of(ligands, ligands + system.ligand_atoms, [&](Point ligand) {
+      return std::hypot(atom.x - ligand.x, atom.y - ligand.y) > 8;
+    }) && std::hypot(atom.x - 107, atom.y - 107) < 80;
+  };
+  std::size_t stray = system.positions.size() - 1;
+  while (!is_clear(system.positions[stray])) --stray;
+  CHECK(system.roles[system.group_of_atom[stray]] == contacts_Role_water);
+
+  System moved = system;
+  for (double z : {4e11, 9e14, tilt == 0 ? 1e300 : 9e17}) {
+    moved.positions[stray].z = z;
+    double ratio = INFINITY;
+    for (int turn = 0; turn < 5 && ratio > 2; ++turn) {
+      auto before = one_frame(system), after = one_frame(moved);
+      CHECK(!before.second.empty() && after.second == before.second);
+      ratio = after.first / before.first;
+    }
+    std::printf("a stray atom at z = %5.0e in %s: %.1f times as long\n", z, name, ratio);
+    CHECK(ratio <= 2);
+  }
+}
+
 }  // namespace
 
 int main() {
@@ -151,6 +197,9 @@ int main() {
 
   time_overlaps("a cube", System(1'000'000, 1), 4);
   time_overlaps("an octahedron", System(1'000'000, 1, octahedron), 4);
+
+  time_stray_atom("a rectangular box", 0);
+  time_stray_atom("a skewed box", 50);
 
   time_skewed_boxes(100'000, 1, 40);
   time_skewed_boxes(100'000, 100, 4);
