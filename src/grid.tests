@@ -198,3 +198,20 @@ test "distant atoms in a skewed box aren't measured, whatever its edges, even va
   b = a + direction * (30.0 / direction.length())
   expect not is_measured(:skewed(box), box.bring_near(a), box.bring_near(b), 4.0)
 }
+
+test "a stray atom never gets atoms five cutoffs apart measured, wherever it is" (seed: u32) {
+  var rng = random.new(seed)
+  cutoff = each(4.0e-10, 4.0)
+  for _ in 0..20 {
+    // The pair is apart along x. The other sides may be too vast to have thin layers of their own.
+    sides = [11.0, 14.0, 100.0].map(digits => cutoff * F64(10).pow(1.0 + digits * rng.float()))
+    size = BoxSize { x: sides[0], y: sides[1], z: sides[2] }
+    out = sides.map(side => side * rng.normal() * F64(10).pow(190.0 * rng.float().powi(8)))
+    a = at(size.x * rng.float(), 0, 0)
+    points = [a, a + at(5.0 * cutoff, 0, 0), at(out[0], out[1], out[2])]
+
+    positions = points.map(point => size.bring_near(point))
+    grid = Grid.new(:rectangular(size), cutoff, extent(positions, [0, 1, 2]))
+    expect not grid.atoms_around_cells(positions, [0]).has(grid.cell_of(positions[1]))
+  }
+}
