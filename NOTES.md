@@ -12,12 +12,13 @@
 6. A valid call is accepted. One that's refused changes nothing, and doesn't bring the simulator down.
 7. Memory doesn't grow with the length of the run, apart from a total for each new pair that touches.
 8. Apart from the rounding that README.md gives for a skewed box, the answers never depend on which accepted edges describe a box, or which accepted image of an atom is pushed.
-9. A box whose edges point along +x, +y and +z, in that order, or whose angles are all exactly 90, is the rectangular box with those sides in every way, ties and limits included. Callers that give a box by its sides work unedited, get the answers that they always have, and keep all that's proved of their runs.
+9. A box whose edges point along +x, +y and +z, in that order, or whose angles are all exactly 90, is the rectangular box with those sides in every way, ties and limits included. Callers that give a box by its sides work unedited, get the answers that they always have unless rounding decided them, and keep all that's proved of their runs.
 10. An atom counts once toward completing its frame, however often it's pushed.
 11. Sending a slice again never counts a frame twice, or returns an episode twice.
 12. Callers whose slices never overlap work unedited, get the answers that they always have, and are no slower.
 13. No position sent for a discarded frame is ever counted.
 14. A slice that reaches beyond the system's atoms is refused, and never brings the simulator down.
+15. In a rectangular box, neither which exact image is pushed nor the order of the slices ever changes an answer.
 
 ## Other rules
 - Only a ligand group and a protein group make a contact. Two ligands, or two parts of the protein, never do.

@@ -85,6 +85,11 @@ An episode's `first_frame` and `last_frame` are the numbers that those frames we
 using up a number, a discarded frame counts for nothing: not in the frames completed, the totals or a
 separation, nor in whether an episode is incomplete.
 
+**In a rectangular box, exact images always give the same contacts,** even right at a cutoff, and the
+order of the slices never matters. Rounding may only decide a pair whose distance is nearer to a cutoff
+than **1e-15 of that cutoff**, however vast the box or distant the atoms. That goes by the doubles that
+you push, so an image that your own arithmetic has rounded is a slightly different position.
+
 Bad input throws `contacts::Error`, or `std::invalid_argument` for a number that isn't a role.
 A slice that reaches beyond the system's atoms is refused as `slice_out_of_range`, whatever its count,
 and its buffer isn't read. Any other needs a buffer that really holds `count` positions. That check is
@@ -151,7 +156,8 @@ It's **proved**, for every input and in both kinds of box, that:
 - A frame is recorded with just the `direct`, `bridged` and `either` contacts of the positions that
   were pushed, in the box that it was begun with, and with the run's groups, roles and cutoffs.
 - A repeated atom keeps its first position. So how a frame is sliced makes no difference, as long as
-  each atom is always sent with the same coordinates.
+  each atom is always sent with the same coordinates. In a rectangular box that holds for any copies that
+  are accepted, since the same position is measured whichever came first.
 - An atom counts once toward completing its frame, however often it's pushed. A slice that's sent again
   right after it was accepted is accepted too. No slice with nothing new changes anything or returns an
   episode, apart from the empty one that completes a frame in a system with no atoms.
@@ -176,15 +182,13 @@ The proofs stop at these, which are **only tested**. Where the claims share a st
 mistake in that step would be in both, and the proofs would still pass.
 
 - **The direct distance check itself,** which the claims above share with the code. Along one axis
-  of a rectangular box, it's proved to use the nearest image, to within 1e-14 of the offset plus the
-  side, for sides from 1e-15 to 1e15 and offsets up to 1e15. Combining the three axes and comparing
-  with the cutoff is tested against a search of the images, in Stet and in C++. The check rounds, even in
-  a rectangular box. So a pair that's right at a cutoff may touch or not, depending on which image of an
-  atom was pushed first.
-- **Bringing a distant atom near a rectangular box.** A coordinate that's over 1,000 boxes out is
-  replaced by its exact remainder before anything is measured, which keeps that bound to about 2e-11
-  of a side. The claims share this step with the code too. It's tested against images worked out in
-  whole numbers.
+  of a rectangular box, it's proved to use the nearest image, to within 2e-14 of a side, for sides from
+  1e-15 to 1e15 and atoms that have been brought into the box. Combining the three axes and comparing
+  with the cutoff is tested against a search of the images, in Stet and in C++. The bound of 1e-15 of a
+  cutoff is tested against exact sums.
+- **Bringing an atom into a rectangular box.** Each coordinate is replaced by its exact remainder, within
+  half a side of 0, before anything is measured. The claims share this step with the code too. That exact
+  images all come to the same point, and so give the same contacts, is tested.
 - **That a skewed box's check finds the nearest image.** The edges are swapped for short ones, each
   atom is moved into one cell of those, and the check tries every image up to three cells away. The
   grid is proved to agree with that. That the nearest image is always among them, and so that neither

@@ -10,22 +10,22 @@ fn along_x(xs: [F64]) -> List<Point> { xs.map(x => Point { x, y: 0.0, z: 0.0 }) 
 
 test "slices fill a frame in any order, and again once it's cleared" {
   var frame = Frame.new(4)
-  for x in [1.0, 9.0] {
+  for x in [1.0, -0.5] {
     frame.push(3, along_x([4.0]))
     frame.push(0, along_x([x]))
     frame.push(4, [])
     expect frame.missing == 2
     frame.push(1, along_x([2.0, 3.0]))
-    expect frame.missing == 0 and frame.positions == along_x([x, 2.0, 3.0, 4.0])
+    expect frame.missing == 0 and frame.positions == along_x([x, 2.0, -2.0, -1.0])
     frame.clear()
   }
 }
 
-test "a repeated atom keeps the image that came first" {
+test "a repeated atom may be at another image, and only its image in the box is kept" {
   var frame = Frame.new(4)
   frame.push(1, along_x([2.0, 3.0]))
   frame.push(0, along_x([1.0, 7.0, -2.0, 4.0]))
-  expect frame.missing == 0 and frame.positions == along_x([1.0, 2.0, 3.0, 4.0])
+  expect frame.missing == 0 and frame.positions == along_x([1.0, 2.0, -2.0, -1.0])
 }
 
 test "a bad slice is refused whole" {

@@ -61,10 +61,7 @@ pub fn PeriodicBox.is_same_place(self, kept: Point, point: Point) -> Bool {
   claim if identical(kept, @kept_image(point, false)) { result }
 
   match self {
-    :rectangular(size) => {
-      image = size.bring_near(point)
-      kept.has_same_bits(image) or size.are_images(kept, image)
-    }
+    :rectangular(size) => kept.has_same_bits(size.bring_near(point))
     :skewed(box) => {
       image = box.bring_near(point)
       kept.has_same_bits(image) or box.brick.is_within(kept, image, 0.0)

@@ -18,9 +18,9 @@ proof fn close_cells_touch(box: BoxSize, cutoff: F64, limit: Point, a: Point, b:
   claim grid.is_around(a, grid.cell_of(b))
 
   each_square_is_bounded(
-    space.nearest_image(a.x - b.x, box.x),
-    space.nearest_image(a.y - b.y, box.y),
-    space.nearest_image(a.z - b.z, box.z),
+    space.nearest_offset(a.x, b.x, box.x),
+    space.nearest_offset(a.y, b.y, box.y),
+    space.nearest_offset(a.z, b.z, box.z),
     cutoff * cutoff,
   )
   close_layers_touch(box.x, cutoff, extent, a.x, b.x)
@@ -34,7 +34,7 @@ proof fn each_square_is_bounded(x: F64, y: F64, z: F64, limit: F64) {
 }
 
 proof fn close_layers_touch(side: F64, cutoff: F64, extent: F64, a: F64, b: F64) {
-  spec image = space.nearest_image(a - b, side)
+  spec image = space.nearest_offset(a, b, side)
   spec axis = Axis.new(side, cutoff, extent)
 
   require not a.abs() > extent, not b.abs() > extent, image * image <= cutoff * cutoff
@@ -88,6 +88,22 @@ proof fn product_distributes(a: F64, b: F64, factor: F64, scale: F64) {
   }
 }
 
+// Taking half of a shift off each point is the same as taking all of it off their difference.
+proof fn halves_distribute(a: F64, b: F64, shift: F64, factor: F64, scale: F64) {
+  require a.abs() <= 1e25, b.abs() <= 1e25, shift.abs() <= 1e25
+  require 1e-16 <= factor <= 1e16, 1.0 <= scale <= 1e25
+  require (a * factor).abs() <= scale,
+    (b * factor).abs() <= scale,
+    (shift * factor).abs() <= 4.0 * scale
+
+  spec image = (a - shift * 0.5) - (b + shift * 0.5)
+  claim (image * factor - ((a - b) * factor - shift * factor)).abs() <= 1e-14 * scale by {
+    cases a >= 0.0
+    cases b >= 0.0
+    cases shift >= 0.0
+  }
+}
+
 proof fn inverse_undoes(boxes: F64, side: F64, scale: F64) {
   require boxes.abs() <= scale, 1.0 <= scale <= 1e25, 1e-15 <= side <= 1e15
   claim (side * boxes * (1.0 / side) - boxes).abs() <= 5e-16 * scale
@@ -106,7 +122,7 @@ proof fn distance_in_turns(side: F64, cutoff: F64, extent: F64, a: F64, b: F64) 
   spec inverse = 1.0 / side
   spec scale = extent * inverse + 1.0
   spec boxes = ((a - b) / side).round()
-  spec image = space.nearest_image(a - b, side)
+  spec image = space.nearest_offset(a, b, side)
 
   require is_in_range(side, cutoff, extent), a.abs() <= extent, b.abs() <= extent
   require 1.0 <= scale <= 1e14,
@@ -121,7 +137,7 @@ proof fn distance_in_turns(side: F64, cutoff: F64, extent: F64, a: F64, b: F64) 
   product_distributes(a, b, inverse, scale)
   boxes_are_bounded(a - b, side)
   inverse_undoes(boxes, side, 3.0 * scale)
-  product_distributes(a - b, side * boxes, inverse, 4.0 * scale)
+  halves_distribute(a, b, side * boxes, inverse, scale)
   prove (image * inverse).abs() <= cutoff * inverse + 2e-15 by {
     product_is_bounded(image, cutoff * 1.000000000000001, inverse)
   }
@@ -151,7 +167,7 @@ proof fn errors_add_up(
   require 1.0 <= scale <= 1e14, 0.0 <= cutoff <= 0.3, a.abs() <= scale, b.abs() <= scale
   require boxes.abs() <= 3.0 * scale, offset.abs() <= 4.0 * scale, shift.abs() <= 4.0 * scale
   require (offset - (a - b)).abs() <= 1e-15 * scale, (shift - boxes).abs() <= 5e-16 * (3.0 * scale)
-  require (image - (offset - shift)).abs() <= 1e-15 * (4.0 * scale), image.abs() <= cutoff + 2e-15
+  require (image - (offset - shift)).abs() <= 1e-14 * scale, image.abs() <= cutoff + 2e-15
   claim (a - b - boxes).abs() <= cutoff + 2e-14 * scale
 }
 

@@ -40,48 +40,56 @@ pub fn is_length(length: F64) -> Bool {
   length > 0.0 and F64.smallest_normal() <= length * length <= F64.max_value()
 }
 
-// Returns an image of the point that's within `max_drift` boxes of the origin. Rounding in the
-// distance check grows with the coordinates, and far enough out it would hide the whole box.
-pub fn BoxSize.bring_near(self, point: Point) -> Point {
-  Point { x: near(point.x, @x), y: near(point.y, @y), z: near(point.z, @z) }
+// Returns the point's one image in the box that's centered on the origin. Nothing is rounded, so
+// exact images all give the same bits.
+pub inline fn BoxSize.bring_near(self, point: Point) -> Point {
+  (x, y, z) = (minus_boxes(point.x, @x), minus_boxes(point.y, @y), minus_boxes(point.z, @z))
+  if x.abs() < @x / 2.0 and y.abs() < @y / 2.0 and z.abs() < @z / 2.0 { return Point { x, y, z } }
+  @bring_near_slowly(point)
 }
 
-// A remainder is exact but slow, so it's spared for atoms that have only diffused out of the box.
-const max_drift = 1000.0
-
-fn near(coordinate: F64, side: F64) -> F64 {
-  if coordinate.abs() <= max_drift * side { coordinate } else { coordinate % side }
+// This only rounds at the end. So an answer that's within half a side of 0 is exact, since such a
+// remainder always fits in a double.
+fn minus_boxes(coordinate: F64, side: F64) -> F64 {
+  (coordinate * (1.0 / side)).round_half_even().mul_add(-side, coordinate)
 }
 
-// The points are exactly a whole number of sides apart along each axis.
-pub fn BoxSize.are_images(self, a: Point, b: Point) -> Bool {
-  are_sides_apart(a.x, b.x, @x) and are_sides_apart(a.y, b.y, @y) and are_sides_apart(a.z, b.z, @z)
+// This is for a point that's at a face, or so far out that the count of its boxes rounds.
+fn BoxSize.bring_near_slowly(self, point: Point) -> Point {
+  Point { x: centered(point.x, @x), y: centered(point.y, @y), z: centered(point.z, @z) }
 }
 
-fn are_sides_apart(a: F64, b: F64, side: F64) -> Bool {
-  // Remainders are exact, but keep their signs. If they're a side apart, one of the sums is exact.
-  (low, high) = (min(a % side, b % side), max(a % side, b % side))
-  low == high or (low + side == high and high - side == low)
+// Returns the image that's at least -side / 2, and under side / 2.
+fn centered(coordinate: F64, side: F64) -> F64 {
+  rest = coordinate % side + 0.0  // The sum turns -0 into 0.
+  if rest >= side / 2.0 { return rest - side }
+  if rest < -side / 2.0 { rest + side } else { rest }
 }
 
 // The direct distance check, between `a` and the nearest image of `b`. Bring both near first.
 pub fn BoxSize.is_within(self, a: Point, b: Point, cutoff: F64) -> Bool {
-  x = nearest_image(a.x - b.x, @x)
-  y = nearest_image(a.y - b.y, @y)
-  z = nearest_image(a.z - b.z, @z)
+  x = nearest_offset(a.x, b.x, @x)
+  y = nearest_offset(a.y, b.y, @y)
+  z = nearest_offset(a.z, b.z, @z)
   x * x + y * y + z * z <= cutoff * cutoff
 }
 
-pub fn nearest_image(offset: F64, side: F64) -> F64 { offset - side * (offset / side).round() }
+// Across a face, each coordinate is measured from that face. Their plain difference would be about
+// a side long, and in a vast box its rounding would swamp the cutoff.
+pub fn nearest_offset(a: F64, b: F64, side: F64) -> F64 {
+  shift = side * ((a - b) / side).round() * 0.5
+  (a - shift) - (b + shift)
+}
 
-// Up to rounding, the answer is a whole number of sides from the offset, so it's an image. It's at
+// Up to rounding, the answer is a whole number of sides from `a - b`, so it's an image. It's at
 // most half a side from 0, so no other image is nearer.
-pub proof fn image_is_the_nearest(offset: F64, side: F64) {
-  require 1e-15 <= side <= 1e15, offset.abs() <= 1e15
+pub proof fn image_is_the_nearest(a: F64, b: F64, side: F64) {
+  require 1e-15 <= side <= 1e15, a.abs() <= 1e15, b.abs() <= 1e15
 
-  spec image = nearest_image(offset, side)
+  spec offset = a - b
+  spec image = nearest_offset(a, b, side)
   spec boxes = (offset / side).round()
-  spec rounding = 1e-14 * (offset.abs() + side)
+  spec rounding = 1e-14 * (a.abs() + b.abs() + side)
   claim (image + side * boxes - offset).abs() <= rounding by { cases offset >= 0.0 }
   claim image.abs() <= side / 2.0 + rounding by {
     cases offset >= 0.0

@@ -57,6 +57,10 @@ test is_length {
   F64.nan()      => false
 }
 
+fn BoxSize.are_images(self, a: Point, b: Point) -> Bool {
+  @bring_near(a).has_same_bits(@bring_near(b))
+}
+
 test "points are images just when they're whole sides apart" (a: Coordinate, b: Coordinate) {
   (from, to) = (at(F64(a), F64(a), F64(a)), F64(b))
   expect box.are_images(from, Point { ..from, x: to }) == ((a - b) % 10 == 0)
@@ -68,4 +72,24 @@ test "a point that was rounded on its way to another box isn't an image" {
   (x, side) = (each(0.1, -0.1, 1e-300), each(10.0, -10.0))
   expect not box.are_images(at(x, 0.0, 0.0), at(x + side, 0.0, 0.0))
   expect box.are_images(at(x + side - side, 0.0, 0.0), at(x + side, 0.0, 0.0))
+}
+
+test "any finite point is brought into the box, and its slow way gives the same bits" (
+  size: BoxSize,
+  point: Point,
+) {
+  sides = BoxSize { x: size.x.abs(), y: size.y.abs(), z: size.z.abs() }
+  if not sides.is_valid() or not point.is_finite() { return }
+
+  image = sides.bring_near(point)
+  expect image.has_same_bits(sides.bring_near_slowly(point))
+  for (coordinate, side) in [(image.x, sides.x), (image.y, sides.y), (image.z, sides.z)] {
+    expect -side / 2.0 <= coordinate < side / 2.0
+  }
+}
+
+test "both faces are one place, and so are both zeros" {
+  expect box.bring_near(at(each(5.0, -5.0, 15.0), each(0.0, -0.0, -20.0), 0.0))
+    .has_same_bits(at(-5.0, 0.0, 0.0))
+  expect box.bring_near(at(each(0.0, -0.0, -10.0), 0.0, 0.0)).has_same_bits(at(0.0, 0.0, 0.0))
 }

@@ -73,23 +73,30 @@ void skew(Run& run, std::mt19937& random) {
   run.settings.cutoffs.bridge -= 1e-6;
 }
 
-// Takes an offset along one side of the box, and returns the offset to the nearest image.
-using NearestImage = double (*)(double offset, double side);
+// Takes two coordinates along one side of the box, and returns the offset of their nearest images.
+using NearestImage = double (*)(double a, double b, double side);
 
 // This is the library's formula, so the two agree on a pair that only rounding decides.
-double nearest_by_formula(double offset, double side) {
-  return offset - side * std::round(offset / side);
+double nearest_by_formula(double a, double b, double side) {
+  auto centered = [&](double coordinate) {
+    double rest = std::remainder(coordinate, side);
+    return rest == side / 2 ? -rest : rest;
+  };
+
+  double shift = side * std::round((centered(a) - centered(b)) / side) / 2;
+  return (centered(a) - shift) - (centered(b) + shift);
 }
 
 // This walks from image to image, so it wouldn't share a mistake in that formula.
-double nearest_by_search(double offset, double side) {
+double nearest_by_search(double a, double b, double side) {
+  double offset = a - b;
   while (std::abs(offset - side) < std::abs(offset)) offset -= side;
   while (std::abs(offset + side) < std::abs(offset)) offset += side;
   return offset;
 }
 
 double distance_squared(const BoxSize& box, const Point& a, const Point& b, NearestImage nearest) {
-  double x = nearest(a.x - b.x, box.x), y = nearest(a.y - b.y, box.y), z = nearest(a.z - b.z, box.z);
+  double x = nearest(a.x, b.x, box.x), y = nearest(a.y, b.y, box.y), z = nearest(a.z, b.z, box.z);
   return x * x + y * y + z * z;
 }
 
@@ -99,7 +106,7 @@ double distance_squared(const BoxEdges& box, const Point& a, const Point& b, Nea
   for (double k = std::ceil((-1 - z) / box.c.z); z + k * box.c.z <= 1; ++k) {
     double y = a.y - b.y + k * box.c.y;
     for (double j = std::ceil((-1 - y) / box.b.y); y + j * box.b.y <= 1; ++j) {
-      Point image{nearest(a.x - b.x + k * box.c.x + j * box.b.x, box.a.x), y + j * box.b.y,
+      Point image{nearest(a.x + k * box.c.x + j * box.b.x, b.x, box.a.x), y + j * box.b.y,
                   z + k * box.c.z};
       least = std::min(least, image.x * image.x + image.y * image.y + image.z * image.z);
     }
