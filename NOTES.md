@@ -37,4 +37,3 @@
 - A rectangular box accepts any finite position. A skewed one refuses a slice whole if a position is ua + vb + wc with u, v or w beyond a million either way, even for an atom that's ignored or repeated. That goes by the edges as they were given, names the first such atom, and comes after every reason but a repeat in another place.
 - A skewed box is refused if an edge's length isn't from 1e-15 to 1e15, if its angles aren't strictly between 0 and 180 or make no box, or if its volume is under a thousandth of the product of its lengths. The first of those that applies is the reason given, and a number that isn't finite counts as a bad length or angle. A call that's out of turn is refused for that, whatever its box.
 - A cutoff or a rectangular box's side has to be between about 1e-154 and 1e154, so that its square fits in a double.
-- With a cutoff that's under 1e-15 or over 1e15, or a rectangular box's side that's over 1e15 or over 1e12 cutoffs, the answer is the same but slower, since the grid may measure every pair.

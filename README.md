@@ -99,7 +99,12 @@ Threads that share a tracker need a lock. Running out of memory aborts the proce
 
 On one core, a frame with one ligand of 50 atoms took about 1.5 ms among 100,000 atoms, and 14 ms
 among a million. With 100 such ligands among 100,000 atoms, it took 27 ms (hosts/cpp/scale.cpp).
-If your faces don't join, pass a vast side, such as 1e9. One of over 1e12 cutoffs can be much slower.
+If your faces don't join, pass a vast side, such as 1e9. An atom that has flown off costs little
+or nothing, wherever it is. **These can make a frame hundreds of times slower,** with the same answer:
+
+- A cutoff under 1e-15, as you might choose to turn a kind off, or one over 1e15.
+- A rectangular box's side of over 1e12 cutoffs, or over 1e15.
+- Atoms that all coincide, as from a buffer that was never filled. They all touch, and every pair is measured.
 
 ## Skewed boxes
 
@@ -208,6 +213,7 @@ mistake in that step would be in both, and the proofs would still pass.
 - The reason that a refusal gives.
 - That memory stays level over a long run, and that a skewed frame takes at most three times a cube's.
   That allowing overlaps didn't slow other slices was measured once, and has no test.
+- That a stray atom at most doubles a frame's time.
 - The C++ wrapper, including its refusal of bad counts, threads that share a tracker under a lock, and
   its running out of memory.
 

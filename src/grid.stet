@@ -124,8 +124,7 @@ type Grid = rectangular(BoxGrid) | skewed(BrickGrid)
 
 fn Grid.new(box: PeriodicBox, cutoff: F64, extent: Point) -> Grid {
   match box {
-    :rectangular(size) =>
-      :rectangular(BoxGrid.new(size, cutoff, max(extent.x, max(extent.y, extent.z))))
+    :rectangular(size) => :rectangular(BoxGrid.new(size, cutoff, extent))
     :skewed(skewed) => :skewed(BrickGrid.new(skewed.brick, cutoff, extent))
   }
 }
@@ -169,11 +168,13 @@ proof fn close_points_are_around(box: PeriodicBox, cutoff: F64, extent: Point, a
 // The grid for a rectangular box. Its cells wrap around, as the box does.
 type BoxGrid { x: Axis, y: Axis, z: Axis }
 
-fn BoxGrid.new(box: BoxSize, cutoff: F64, extent: F64) -> BoxGrid {
+// Each axis goes by its own extent, so that an atom far along a vast side thickens no other's
+// layers.
+fn BoxGrid.new(box: BoxSize, cutoff: F64, extent: Point) -> BoxGrid {
   BoxGrid {
-    x: Axis.new(box.x, cutoff, extent),
-    y: Axis.new(box.y, cutoff, extent),
-    z: Axis.new(box.z, cutoff, extent),
+    x: Axis.new(box.x, cutoff, extent.x),
+    y: Axis.new(box.y, cutoff, extent.y),
+    z: Axis.new(box.z, cutoff, extent.z),
   }
 }
 

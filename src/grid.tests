@@ -105,7 +105,7 @@ test "any unit gives the same pairs, and a real one gets thin layers" {
 }
 
 test "a cell is listed once, even where a box is too thin for three layers" {
-  grid = BoxGrid.new(BoxSize { x: 1.5, y: 2.5, z: 9.5 }, 1.0, 0.0)
+  grid = BoxGrid.new(BoxSize { x: 1.5, y: 2.5, z: 9.5 }, 1.0, at(0, 0, 0))
   cells = grid.cells_around(Point { x: 0.0, y: 0.0, z: 0.0 })
   expect cells.size == 6 and Set.of(cells).size == 6
 }

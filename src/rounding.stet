@@ -10,10 +10,9 @@ spec fn layers_touch(a: Int, b: Int, layers: Int) -> Bool {
   -1 <= a - b <= 1 or a - b == layers - 1 or b - a == layers - 1
 }
 
-proof fn close_cells_touch(box: BoxSize, cutoff: F64, limit: Point, a: Point, b: Point) {
-  require is_bounded(a, limit), is_bounded(b, limit), box.is_within(a, b, cutoff)
+proof fn close_cells_touch(box: BoxSize, cutoff: F64, extent: Point, a: Point, b: Point) {
+  require is_bounded(a, extent), is_bounded(b, extent), box.is_within(a, b, cutoff)
 
-  spec extent = max(limit.x, max(limit.y, limit.z))
   spec grid = BoxGrid.new(box, cutoff, extent)
   claim grid.is_around(a, grid.cell_of(b))
 
@@ -23,9 +22,9 @@ proof fn close_cells_touch(box: BoxSize, cutoff: F64, limit: Point, a: Point, b:
     space.nearest_offset(a.z, b.z, box.z),
     cutoff * cutoff,
   )
-  close_layers_touch(box.x, cutoff, extent, a.x, b.x)
-  close_layers_touch(box.y, cutoff, extent, a.y, b.y)
-  close_layers_touch(box.z, cutoff, extent, a.z, b.z)
+  close_layers_touch(box.x, cutoff, extent.x, a.x, b.x)
+  close_layers_touch(box.y, cutoff, extent.y, a.y, b.y)
+  close_layers_touch(box.z, cutoff, extent.z, a.z, b.z)
 }
 
 proof fn each_square_is_bounded(x: F64, y: F64, z: F64, limit: F64) {
