@@ -3,6 +3,7 @@
 import math
 import random
 import /contacts { Settings, Tracker }
+import /src/edges { BoxEdges }
 import /src/samples { at }
 import /src/space { BoxSize, Point }
 import /src/touching { Cutoffs, Kind }
@@ -94,4 +95,38 @@ test "exact images touch alike, and rounding only matters within 1e-15 of the cu
     expect touches(box, distance * (1.0 + 1e-15), images, second)
     expect not touches(box, distance * (1.0 - 1e-15), images, second)
   }
+}
+
+const pyramid = BoxEdges { a: at(30, 0, 0), b: at(0, 30, 0), c: at(15, 15, 21) }
+const octahedron = BoxEdges { a: at(-30, 30, 30), b: at(30, -30, 30), c: at(30, 30, -30) }
+
+test "a skewed box accepts an exact image of an atom that's on a face, in either order" {
+  (box, copies, residue) = each(
+    (pyramid, [at(0, 15, 0), at(0, 45, 0)], at(0, 18, 0)),
+    (octahedron, [at(43, 40, -13), at(-47, 70, 17)], at(43, 43, -13)),
+  )
+
+  first = each(0, 1)
+  var tracker = start()
+  _ = tracker.begin_frame_with_edges(box)
+  expect tracker.push_slice(0, 0, [copies[first]]).missing_atoms == 1
+  expect tracker.push_slice(0, 0, [copies[1 - first]]).missing_atoms == 1
+  _ = tracker.push_slice(0, 1, [residue])
+  expect has_contact(tracker)
+}
+
+test "a copy that's only near an image is still in another place" {
+  (box, first, second) = each(
+    (BoxEdges { a: at(20, 0, 0), b: at(0, 20, 0), c: at(0, 0, 20) }, at(0.1, 1, 5), at(20.1, 1, 5)),
+    (pyramid, at(0, 15, 0), at(0, 45.000001, 0)),
+    (
+      BoxEdges { a: at(30, 0, 0), b: at(15, 30, 0), c: at(0, 0, 1e9) },
+      at(1, 2, 3),
+      at(1, 2, 3.000001),
+    ),
+  )
+
+  var tracker = start()
+  _ = tracker.push_slice(tracker.begin_frame_with_edges(box), 0, [first])
+  expect tracker.push_slice(0, 0, [second]) fails :repeated_atom(0)
 }
