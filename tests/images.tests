@@ -3,8 +3,8 @@
 import math
 import random
 import /contacts { Settings, Tracker }
-import /src/edges { BoxEdges }
-import /src/samples { at }
+import /src/edges { BoxAngles, BoxEdges, BoxLengths }
+import /src/samples { at, other_edges, whole_box, whole_point }
 import /src/space { BoxSize, Point }
 import /src/touching { Cutoffs, Kind }
 
@@ -129,4 +129,98 @@ test "a copy that's only near an image is still in another place" {
   var tracker = start()
   _ = tracker.push_slice(tracker.begin_frame_with_edges(box), 0, [first])
   expect tracker.push_slice(0, 0, [second]) fails :repeated_atom(0)
+}
+
+// Returns the point that's these numbers of edges away, unless that would have to be rounded.
+fn exact_image(box: BoxEdges, point: Point, boxes: Point) -> Point? {
+  BoxEdges { a, b, c } = box
+  weights = [1.0, boxes.x, boxes.y, boxes.z]
+  var image = List<F64>()
+  for terms in [[point.x, a.x, b.x, c.x], [point.y, a.y, b.y, c.y], [point.z, a.z, b.z, c.z]] {
+    sum = math.exact_dot(weights, terms)
+    if math.exact_dot([-1.0] + weights, [sum] + terms) != 0.0 { return none }
+    image.push(sum)
+  }
+
+  at(image[0], image[1], image[2])
+}
+
+// Pushes the copies in each order, both while the frame is open and once it's complete.
+fn check_both_accepted(begun: Tracker, a: Point, b: Point) {
+  for (first, second) in [(a, b), (b, a)] {
+    var tracker = copy begun
+    expect tracker.push_slice(0, 0, [first]).missing_atoms == 1
+    expect tracker.push_slice(0, 0, [second, first]).missing_atoms == 0
+    expect tracker.push_slice(0, 0, [second, second]).missing_atoms == 0
+  }
+}
+
+test "a skewed box accepts every exact image, and none that's off by more than its rounding" (
+  seed: u32,
+) {
+  var rng = random.new(seed), tried = 0
+  while tried < 10 {
+    // The edges may be tiny or vast beside each other, and have many digits.
+    BoxEdges { a, b, c } = other_edges(edit rng, whole_box(edit rng))
+    scales = List.filled_by(
+      3,
+      _ => [1.0, 1.0, 1.0, 1234.5625, 0.1, F64(2).powi(rng.below(80) - 45)][rng.below(6)],
+    )
+    box = BoxEdges { a: a * scales[0], b: b * scales[1], c: c * scales[2] }
+    if box.are_nearly_flat() or not box.lengths().are_in_range() or box.are_along_axes() {
+      continue
+    }
+
+    // Many of the points are on a face, an edge or a corner.
+    step = min(scales[0], min(scales[1], scales[2])) * [0.0, 1.0 / 1024.0, 1.0][rng.below(3)]
+    aside = whole_point(edit rng, 30) * step
+    point = exact_image(box, aside, whole_point(edit rng, 2) / 2.0) else continue
+    boxes = List.filled_by(2, _ => {
+      counts = List.filled_by(3, _ => {
+        limit = [0, 2, 900_000][rng.below(3)]
+        F64(rng.below(2 * limit + 1) - limit)
+      })
+
+      at(counts[0], counts[1], counts[2])
+    })
+
+    first = exact_image(box, point, boxes[0]) else continue
+    second = exact_image(box, point, boxes[1]) else continue
+    var tracker = start()
+    _ = tracker.begin_frame_with_edges(box)
+    check_both_accepted(tracker, first, second)
+    tried += 1
+
+    // This is README.md's bound on rounding. A much larger slip could reach another image.
+    longest = max(box.a.length(), max(box.b.length(), box.c.length()))
+    shortest = min(box.a.length(), min(box.b.length(), box.c.length()))
+    rounding = min(1e-12 * longest, 1e-10 * point.length() + 1e-23 * longest)
+    moved = second + [at(1, 0, 0), at(0, 1, 0), at(0, 0, 1)][rng.below(3)] * (2.0 * rounding)
+    if rounding < (moved - second).length() < 1e-4 * shortest {
+      _ = tracker.push_slice(0, 0, [first])
+      expect tracker.push_slice(0, 0, [moved]) fails :repeated_atom(0)
+    }
+  }
+}
+
+test "a box that's given by angles accepts exact images along each edge that lies on an axis" (
+  seed: u32,
+) {
+  var rng = random.new(seed)
+  (a, b, c) = (F64(20 + rng.below(80)), F64(20 + rng.below(80)), F64(20 + rng.below(80)))
+  tilt = [60.0, 120.0, 30.0 + 120.0 * rng.float()][rng.below(3)]
+  (angles, edges) = each(
+    (BoxAngles { alpha: tilt, beta: 90.0, gamma: 90.0 }, [at(a, 0, 0), at(0, b, 0)]),
+    (BoxAngles { alpha: 90.0, beta: tilt, gamma: 90.0 }, [at(a, 0, 0), at(0, b, 0)]),
+    (BoxAngles { alpha: 90.0, beta: 90.0, gamma: tilt }, [at(a, 0, 0), at(0, 0, c)]),
+  )
+
+  var tracker = start()
+  _ = tracker.begin_frame_with_angles(BoxLengths { a, b, c }, angles)
+  point = whole_point(edit rng, 200) / 2.0
+  for edge in edges {
+    for boxes in [1.0, -2.0, 900_000.0] {
+      check_both_accepted(tracker, point, point + edge * boxes)
+    }
+  }
 }
