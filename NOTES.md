@@ -1,14 +1,14 @@
 # Notes
 
 ## Open questions
-- **What if two slices put one atom in different places?** The ticket on overlaps says to pass over an atom that has already arrived. But then the contacts would silently depend on which slice came first, against rules 5 and 9. So the later slice is still refused, as `repeated_atom`, unless the atom is ignored or is at an image of the same position. If the simulator's copies can differ, even by rounding, the owner has to choose between that and an exception to those rules.
+None.
 
 ## Rules that must always hold
 1. In any box, the contacts are those that a direct check of every pair of atoms, at every image, would find.
 2. A separation shorter than the grace period never splits an episode, and any other always does.
 3. An episode that the start or the end of the run may have cut off is marked as incomplete, and no other is.
 4. Every frame of contact is in exactly one episode, and is counted once in the totals.
-5. How a frame is sliced never changes the answer, and a frame with atoms missing is never counted.
+5. How a frame is sliced never changes the answer, and a frame with atoms missing is never counted. The one exception is that in a skewed box, which copy of an atom came first may decide a pair within the rounding that README.md gives.
 6. A valid call is accepted. One that's refused changes nothing, and doesn't bring the simulator down.
 7. Memory doesn't grow with the length of the run, apart from a total for each new pair that touches.
 8. Apart from the rounding that README.md gives for a skewed box, the answers never depend on which accepted edges describe a box, or which accepted image of an atom is pushed.
@@ -32,7 +32,7 @@
 - A slice with nothing new changes nothing. It may come after its frame's last atom, until the next frame is begun or the run is finished, and is checked in its own frame's box. If that next frame is discarded, only an empty slice is accepted again.
 - An empty slice's `first_atom` may be from 0 to the number of atoms.
 - A slice is refused whole if it has a coordinate that isn't finite, even for an atom that's ignored or repeated.
-- A slice is refused whole if it repeats an atom in another place, unless that atom is ignored. README.md says which images count as the same place. The refusal names the first such atom, and comes after every other reason.
+- A slice is refused whole if it repeats an atom in another place, unless that atom is ignored, even if the simulator only rounded it. README.md says which images count as the same place. The refusal names the first such atom, and comes after every other reason.
 - A system with no atoms still needs an empty slice to complete each frame.
 - A rectangular box accepts any finite position. A skewed one refuses a slice whole if a position is ua + vb + wc with u, v or w beyond a million either way, even for an atom that's ignored or repeated. That goes by the edges as they were given, names the first such atom, and comes after every reason but a repeat in another place.
 - A skewed box is refused if an edge's length isn't from 1e-15 to 1e15, if its angles aren't strictly between 0 and 180 or make no box, or if its volume is under a thousandth of the product of its lengths. The first of those that applies is the reason given, and a number that isn't finite counts as a bad length or angle. A call that's out of turn is refused for that, whatever its box.

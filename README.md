@@ -74,9 +74,9 @@ is finished, and then reports no atoms missing and no episodes.
 
 **Send a repeated atom with the same coordinates.** If it's in another place, the slice is refused whole
 as `repeated_atom`, since the contacts would otherwise depend on which slice came first. An ignored
-atom may be anywhere. An exact image of the first position is accepted too, and the first is the one
-that's measured. But an image that has been rounded is another place, and in a skewed box the library's
-own rounding can make it one, as for an atom that's exactly halfway along an edge.
+atom may be anywhere. Every exact image of the first position is accepted too, unless it's too far. But
+an image that has been rounded is another place. A skewed box measures the copy that came first, and may
+accept a later one that's within its own rounding of an image, which is given below.
 
 A separation of fewer than `grace_frames` frames doesn't split an episode, but its frames aren't
 counted in the episode's `contact_frames` or in the totals. An episode is incomplete (`cut_by_start`
@@ -205,8 +205,7 @@ mistake in that step would be in both, and the proofs would still pass.
   nearly flat or an atom is too far.
 - **Whether a repeated atom is in the same place,** which the claims share with the code as well. It's
   proved that the same coordinates always pass this check, and that a repeat that fails it is refused,
-  unless the atom is ignored. It's tested that other places fail, and that exact images pass. But in a
-  skewed box some exact images fail too, and the tests leave those out.
+  unless the atom is ignored. It's tested that other places fail, and that exact images pass.
 - **Which lengths are valid.** It's proved that any from 1e-15 to 1e15 is, and that a valid one is
   positive and finite. The real limits, near 1e-154 and 1e154, are tested, and so is checking all three
   sides of a box.

@@ -209,11 +209,23 @@ export fn Tracker.push_slice(
     }
   }
 
+  // In a skewed box, a repeat is compared with the very position that came first.
+  claim if succeeds and old @phase is :filling(:skewed(_)) {
+    every atom, position in @frame.as_pushed {
+      if (old @frame.has_arrived)[atom] {
+        identical(position, (old @frame.as_pushed)[atom])
+      } else if @frame.has_arrived[atom] and not @topology.is_ignored[atom] {
+        identical(position, positions[atom - first_atom])
+      }
+    }
+  }
+
   // No position that could make a contact is accepted and then lost, even if it's a repeat.
   claim if succeeds and old @phase is :filling(given) | :between_frames(some(given)) {
     every at, point in positions {
       atom = first_atom + at
-      @topology.is_ignored[atom] or given.is_same_place(@frame.positions[atom], point)
+      @topology.is_ignored[atom]
+        or given.is_same_place(@frame.positions[atom], @frame.as_pushed[atom], point)
     }
   }
 

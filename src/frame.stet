@@ -7,15 +7,18 @@ import ./space { Point }
 pub type Frame {
   // These are the images that the box keeps. An atom that hasn't arrived has a stale position.
   pub readonly positions: List<Point>,
+  // A skewed box's images are rounded, so it also keeps what each measured atom's first slice said.
+  pub readonly as_pushed: List<Point>,
   pub readonly has_arrived: List<Bool>,
   pub readonly missing: Int,
 }
-  claim @has_arrived.size == @positions.size
+  claim @has_arrived.size == @as_pushed.size == @positions.size
   claim @missing == @has_arrived.count(arrived => not arrived)
 
 pub fn Frame.new(atom_count: Size) -> Frame {
   Frame {
     positions: List.filled(atom_count, Point { x: 0.0, y: 0.0, z: 0.0 }),
+    as_pushed: List.filled(atom_count, Point { x: 0.0, y: 0.0, z: 0.0 }),
     has_arrived: List.filled(atom_count, false),
     missing: atom_count,
   }
@@ -42,7 +45,7 @@ pub spec fn Frame.accepts(
     point.is_finite()
       and not box.is_too_far(point)
       and if @has_arrived[atom] and not is_ignored[atom] {
-        box.is_same_place(@positions[atom], point)
+        box.is_same_place(@positions[atom], @as_pushed[atom], point)
       }
   }
 }
@@ -65,6 +68,17 @@ pub spec fn Frame.has_gained(
           box.kept_image(slice[atom - first_atom], is_ignored[atom])
         } else {
           before.positions[atom]
+        },
+      )
+      and identical(
+        @as_pushed[atom],
+        if is_in_slice
+            and not before.has_arrived[atom]
+            and box is :skewed(_)
+            and not is_ignored[atom] {
+          slice[atom - first_atom]
+        } else {
+          before.as_pushed[atom]
         },
       )
   }
@@ -110,11 +124,20 @@ fn Frame.add_overlapping(
   proved require is_ignored.size == @positions.size
   proved require 0 <= first_atom <= @positions.size - slice.size
 
+  claim succeeds == every at, point in slice {
+    atom = first_atom + at
+    if (old @has_arrived)[atom] and not is_ignored[atom] {
+      box.is_same_place((old @positions)[atom], (old @as_pushed)[atom], point)
+    }
+  }
+
   // If an atom could be given two places, the order of the slices would decide its contacts.
   for at, point in slice {
     atom = first_atom + at
     if not @has_arrived[atom] or is_ignored[atom] { continue }
-    if not box.is_same_place(@positions[atom], point) { fail :repeated_atom(atom) }
+    if not box.is_same_place(@positions[atom], @as_pushed[atom], point) {
+      fail :repeated_atom(atom)
+    }
   }
 
   for at in 0..slice.size {
@@ -152,6 +175,7 @@ inline fn Frame.store(
       for at, point in slice {
         atom = first_atom + at
         @positions[atom] = if is_ignored[atom] { point } else { skewed.bring_near(point) }
+        if not is_ignored[atom] { @as_pushed[atom] = point }
         @has_arrived[atom] = true
       }
     }

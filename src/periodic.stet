@@ -56,15 +56,20 @@ pub spec fn PeriodicBox.kept_image(self, point: Point, is_ignored: Bool) -> Poin
   }
 }
 
-// Whether `point` is where an atom is already kept, or at an image of that. It mustn't be too far.
-pub fn PeriodicBox.is_same_place(self, kept: Point, point: Point) -> Bool {
+// Whether `point` is where an atom already is, or at an image of that. It mustn't be too far. Only
+// a skewed box looks at `as_pushed`, which is the position that `kept` was made from.
+pub fn PeriodicBox.is_same_place(self, kept: Point, as_pushed: Point, point: Point) -> Bool {
   claim if identical(kept, @kept_image(point, false)) { result }
 
   match self {
     :rectangular(size) => kept.has_same_bits(size.bring_near(point))
     :skewed(box) => {
+      // Most images come to the same point, which is quick to see. The rest are settled exactly,
+      // since a tolerance would add to the rounding that can decide a pair.
       image = box.bring_near(point)
-      kept.has_same_bits(image) or box.brick.is_within(kept, image, 0.0)
+      kept.has_same_bits(image)
+        or box.brick.is_within(kept, image, 0.0)
+        or box.are_images(as_pushed, point)
     }
   }
 }

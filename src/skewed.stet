@@ -49,12 +49,31 @@ pub fn SkewedBox.is_too_far(self, point: Point) -> Bool {
   not is_exactly_near(@edges, point)
 }
 
-// This is Cramer's rule. It's slow, so it's kept for the points that are in doubt.
 fn is_exactly_near(box: BoxEdges, point: Point) -> Bool {
   limit = max_boxes * box.signed_volume().abs()
-  BoxEdges { ..box, a: point }.signed_volume().abs() <= limit
-    and BoxEdges { ..box, b: point }.signed_volume().abs() <= limit
-    and BoxEdges { ..box, c: point }.signed_volume().abs() <= limit
+  Point { x: u, y: v, z: w } = boxes_times_volume(box, point).abs()
+  u <= limit and v <= limit and w <= limit
+}
+
+// Returns u, v and w, each times the box's signed volume and rounded just once. This is Cramer's
+// rule. It's slow, so it's kept for the points that are in doubt.
+fn boxes_times_volume(box: BoxEdges, point: Point) -> Point {
+  Point {
+    x: BoxEdges { ..box, a: point }.signed_volume(),
+    y: BoxEdges { ..box, b: point }.signed_volume(),
+    z: BoxEdges { ..box, c: point }.signed_volume(),
+  }
+}
+
+// The points are exactly a whole number of each edge apart. Neither may be too far.
+pub fn SkewedBox.are_images(self, from: Point, to: Point) -> Bool {
+  boxes =
+    (boxes_times_volume(@edges, to) - boxes_times_volume(@edges, from)) / @edges.signed_volume()
+  weights = [boxes.x.round(), boxes.y.round(), boxes.z.round(), 1.0, -1.0]
+  BoxEdges { a, b, c } = @edges
+  math.exact_dot(weights, [a.x, b.x, c.x, from.x, to.x]) == 0.0
+    and math.exact_dot(weights, [a.y, b.y, c.y, from.y, to.y]) == 0.0
+    and math.exact_dot(weights, [a.z, b.z, c.z, from.z, to.z]) == 0.0
 }
 
 // Returns the point's image in the brick, in the brick's own axes. It's inline for the sake of the
