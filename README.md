@@ -148,6 +148,7 @@ that you gave, whichever images you push. A vast edge needn't cost that much: if
 within a distance r of the origin, it's also at most 1e-10 of r, plus 1e-23 of the longest edge.
 Edges that come from angles are themselves rounded, by about 1e-15 of their lengths, or up to 1e-11 in
 a nearly flat box. Add that once for each edge that lies between the two positions that you pushed.
+An edge that lies along an axis isn't rounded.
 
 A frame in a truncated octahedron or a rhombic dodecahedron takes about 1.3 to 2.3 times as long as
 one in a cube, whichever edges describe it. So does one with a vast edge at right angles to the others.

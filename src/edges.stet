@@ -65,14 +65,15 @@ pub fn BoxEdges.from_angles(lengths: BoxLengths, angles: BoxAngles) -> BoxEdges 
   BoxAngles { alpha, beta, gamma } = angles
   half_sum = (alpha + beta + gamma) / 2.0
   sines = sin(half_sum) * sin(half_sum - alpha) * sin(half_sum - beta) * sin(half_sum - gamma)
+
+  // An upright c has to be exact, or the box's true images along it wouldn't be accepted as
+  // repeats.
+  height = if alpha == 90.0 and beta == 90.0 { 1.0 } else { 2.0 * sines.sqrt() / sin(gamma) }
   BoxEdges {
     a: Point { x: lengths.a, y: 0.0, z: 0.0 },
     b: lengths.b * Point { x: cos(gamma), y: sin(gamma), z: 0.0 },
-    c: lengths.c * Point {
-      x: cos(beta),
-      y: (cos(alpha) - cos(beta) * cos(gamma)) / sin(gamma),
-      z: 2.0 * sines.sqrt() / sin(gamma),
-    },
+    c: lengths.c
+      * Point { x: cos(beta), y: (cos(alpha) - cos(beta) * cos(gamma)) / sin(gamma), z: height },
   }
 }
 
