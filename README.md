@@ -94,6 +94,7 @@ Bad input throws `contacts::Error`, or `std::invalid_argument` for a number that
 A slice that reaches beyond the system's atoms is refused as `slice_out_of_range`, whatever its count,
 and its buffer isn't read. Any other needs a buffer that really holds `count` positions. That check is
 in contacts.hpp, so a caller that uses the generated contacts.h directly has to pass true sizes.
+
 Threads that share a tracker need a lock. Running out of memory aborts the process, or throws
 `std::bad_alloc` from a call that has changed nothing.
 
@@ -104,7 +105,7 @@ or nothing, wherever it is. **These can make a frame hundreds of times slower,**
 
 - A cutoff under 1e-15, as you might choose to turn a kind off, or one over 1e15.
 - A rectangular box's side of over 1e12 cutoffs, or over 1e15.
-- Atoms that all coincide, as from a buffer that was never filled. They all touch, and every pair is measured.
+- Atoms that all coincide, as from a buffer that was never filled. They all touch each other.
 
 ## Skewed boxes
 
@@ -150,8 +151,9 @@ Edges that come from angles are themselves rounded, by about 1e-15 of their leng
 a nearly flat box. Add that once for each edge that lies between the two positions that you pushed.
 An edge that lies along an axis isn't rounded.
 
-A frame in a truncated octahedron or a rhombic dodecahedron takes about 1.3 to 2.3 times as long as
+A frame in a truncated octahedron or a rhombic dodecahedron takes about 1.3 to 2.8 times as long as
 one in a cube, whichever edges describe it. So does one with a vast edge at right angles to the others.
+A skewed frame also keeps each position as it was pushed, which takes 24 more bytes an atom.
 
 ## What's proved, and what's tested
 
