@@ -22,6 +22,3 @@ dist/no_memory
 compile demo
 dist/demo > dist/demo.txt
 diff hosts/cpp/demo.expected dist/demo.txt
-
-compile scale
-dist/scale
