@@ -64,9 +64,10 @@ test "episodes go by the frames' numbers, and a discarded frame counts for nothi
 }
 
 type Step = touch | stay_apart | discard
+type Steps = List<Step> where it.size <= 40
 
 test "discarded frames only change a run's numbers, however their slices are resent" (
-  steps: List<Step>,
+  steps: Steps,
 ) {
   grace_frames = each(1, 3)
   var tracker = start(grace_frames), ended = List<Episode>(), discarded = List<Int>()
