@@ -1,15 +1,14 @@
 import random
+import ./src/samples { along, cube }
 import ./src/touching { Contact, Kind }
 
-const box = BoxSize { x: 10.0, y: 10.0, z: 10.0 }
+const box = cube(10)
 const settings = Settings { cutoffs: Cutoffs { direct: 1.5, bridge: 1.0 }, grace_frames: 2 }
 
-fn along_x(xs: [F64]) -> List<Point> { xs.map(x => Point { x, y: 0.0, z: 0.0 }) }
-
 // These are frames of one ligand atom, one protein atom and one water atom.
-const apart = along_x([5.0, 0.5, 7.0])
-const direct = along_x([9.5, 0.5, 7.0])
-const bridged = along_x([8.5, 0.5, 9.5])
+const apart = along(:x, [5.0, 0.5, 7.0])
+const direct = along(:x, [9.5, 0.5, 7.0])
+const bridged = along(:x, [8.5, 0.5, 9.5])
 
 fn three_atoms() -> Tracker {
   Tracker.new([:ligand, :protein, :water], [0, 1, 2], settings)
@@ -120,7 +119,7 @@ test "neither slicing nor refused slices change the answer" (seed: u32) {
   var sliced = copy whole
 
   for _ in 0..8 {
-    positions = along_x(List.filled_by(24, _ => 20.0 * rng.normal()))
+    positions = along(:x, List.filled_by(24, _ => 20.0 * rng.normal()))
     size = 1 + rng.below(24)
     var starts = List.filled_by(positions.size.ceil_div(size), at => at * size)
     rng.shuffle(edit starts)
@@ -128,7 +127,7 @@ test "neither slicing nor refused slices change the answer" (seed: u32) {
     number = sliced.begin_frame(box)
     var ended = List<Episode>()
     for start in starts {
-      expect sliced.push_slice(number, start, along_x([F64.nan()])) fails :not_finite(_)
+      expect sliced.push_slice(number, start, along(:x, [F64.nan()])) fails :not_finite(_)
       slice = positions[start..].first_items(size)
       ended.append(sliced.push_slice(number, start, slice).episodes)
     }
@@ -144,7 +143,7 @@ test "a ligand that has flown off touches only the residue that its image is nex
   var tracker = Tracker.new([:ligand, :protein, :protein, :protein], [0, 1, 2, 3], settings)
 
   // 1e20 is a whole number of boxes from 0.
-  _ = tracker.play([along_x([1.0e20, 0.5, 3.0, 5.0])])
+  _ = tracker.play([along(:x, [1.0e20, 0.5, 3.0, 5.0])])
   expect tracker.totals().map(total => total.contact.protein) == [1, 1]
 }
 

@@ -1,43 +1,41 @@
-import ./space { BoxSize }
+import ./samples { along, at, cube }
 
-const box = PeriodicBox.rectangular(BoxSize { x: 5.0, y: 5.0, z: 5.0 })
+const box = PeriodicBox.rectangular(cube(5))
 
 fn Frame.push(edit self, first_atom: Int, slice: [Point]) {
   @add(box, List.filled(@positions.size, false), first_atom, slice)
 }
 
-fn along_x(xs: [F64]) -> List<Point> { xs.map(x => Point { x, y: 0.0, z: 0.0 }) }
-
 test "slices fill a frame in any order, and again once it's cleared" {
   var frame = Frame.new(4)
   for x in [1.0, -0.5] {
-    frame.push(3, along_x([4.0]))
-    frame.push(0, along_x([x]))
+    frame.push(3, along(:x, [4.0]))
+    frame.push(0, along(:x, [x]))
     frame.push(4, [])
     expect frame.missing == 2
-    frame.push(1, along_x([2.0, 3.0]))
-    expect frame.missing == 0 and frame.positions == along_x([x, 2.0, -2.0, -1.0])
+    frame.push(1, along(:x, [2.0, 3.0]))
+    expect frame.missing == 0 and frame.positions == along(:x, [x, 2.0, -2.0, -1.0])
     frame.clear()
   }
 }
 
 test "a repeated atom may be at another image, and only its image in the box is kept" {
   var frame = Frame.new(4)
-  frame.push(1, along_x([2.0, 3.0]))
-  frame.push(0, along_x([1.0, 7.0, -2.0, 4.0]))
-  expect frame.missing == 0 and frame.positions == along_x([1.0, 2.0, -2.0, -1.0])
+  frame.push(1, along(:x, [2.0, 3.0]))
+  frame.push(0, along(:x, [1.0, 7.0, -2.0, 4.0]))
+  expect frame.missing == 0 and frame.positions == along(:x, [1.0, 2.0, -2.0, -1.0])
 }
 
 test "a bad slice is refused whole" {
   var frame = Frame.new(4)
-  frame.push(3, along_x([4.0]))
+  frame.push(3, along(:x, [4.0]))
   before = copy frame
 
   outside = each(-1, 3, Int.min_value(), Int.max_value())
-  expect frame.push(outside, along_x([1.0, 2.0])) fails :slice_out_of_range
-  expect frame.push(2, along_x([1.0, 2.0])) fails :repeated_atom(3)
-  expect frame.push(1, along_x([1.0, F64.nan()])) fails :not_finite(2)
-  expect frame.push(0, [Point { x: 0.0, y: F64.infinity(), z: 0.0 }]) fails :not_finite(0)
-  expect frame.push(0, [Point { x: 0.0, y: 0.0, z: F64.nan() }]) fails :not_finite(0)
+  expect frame.push(outside, along(:x, [1.0, 2.0])) fails :slice_out_of_range
+  expect frame.push(2, along(:x, [1.0, 2.0])) fails :repeated_atom(3)
+  expect frame.push(1, along(:x, [1.0, F64.nan()])) fails :not_finite(2)
+  expect frame.push(0, [at(0, F64.infinity(), 0)]) fails :not_finite(0)
+  expect frame.push(0, [at(0, 0, F64.nan())]) fails :not_finite(0)
   expect frame == before
 }

@@ -1,6 +1,6 @@
 import random
 import ./edges { BoxEdges }
-import ./samples { at, other_edges, staggered, whole_box }
+import ./samples { Direction, along, at, cube, other_edges, staggered, whole_box }
 import ./skewed { SkewedBox }
 
 // Compares the grid with a direct check of every pair, with the first `few_count` atoms as the few.
@@ -30,18 +30,6 @@ fn check_any_box(
 
 fn check_pairs(box: BoxSize, positions: [Point], few_count: Size, cutoff: F64) -> ignorable Int {
   check_any_box(:rectangular(box), positions, few_count, cutoff)
-}
-
-fn cube(side: F64) -> BoxSize { BoxSize { x: side, y: side, z: side } }
-
-type Direction = x | y | z
-
-fn along(direction: Direction, places: [F64]) -> List<Point> {
-  places.map(place => match direction {
-    :x => Point { x: place, y: 0.0, z: 0.0 }
-    :y => Point { x: 0.0, y: place, z: 0.0 }
-    :z => Point { x: 0.0, y: 0.0, z: place }
-  })
 }
 
 test "random atoms match a direct check, in boxes from thinner than a cutoff up" (seed: u32) {

@@ -2,9 +2,22 @@
 
 import random
 import ./edges { BoxEdges }
-import ./space { Point }
+import ./space { BoxSize, Point }
 
 pub fn at(x: F64, y: F64, z: F64) -> Point { Point { x, y, z } }
+
+pub type Direction = x | y | z
+
+// Returns points on one axis.
+pub fn along(direction: Direction, places: [F64]) -> List<Point> {
+  places.map(place => match direction {
+    :x => at(place, 0, 0)
+    :y => at(0, place, 0)
+    :z => at(0, 0, place)
+  })
+}
+
+pub fn cube(side: F64) -> BoxSize { BoxSize { x: side, y: side, z: side } }
 
 // A box whose rows are offset by half its width.
 pub const staggered = BoxEdges { a: at(20, 0, 0), b: at(10, 20, 0), c: at(0, 0, 20) }

@@ -1,6 +1,6 @@
-const box = BoxSize { x: 10.0, y: 20.0, z: 30.0 }
+import ./samples { at }
 
-fn at(x: F64, y: F64, z: F64) -> Point { Point { x, y, z } }
+const box = BoxSize { x: 10.0, y: 20.0, z: 30.0 }
 
 test "atoms exactly a cutoff apart are within it" {
   expect box.is_within(at(1.0, 1.0, 1.0), at(2.0, 3.0, 3.0), 3.0)

@@ -1,4 +1,5 @@
 import random
+import ./samples { along, cube }
 import ./space { BoxSize }
 
 const cutoffs = Cutoffs { direct: 1.5, bridge: 1.0 }
@@ -7,9 +8,8 @@ const cutoffs = Cutoffs { direct: 1.5, bridge: 1.0 }
 // the protein, 2 and 3 are waters and 4 is ignored.
 fn kinds_on_line(atoms: [(Int, F64)]) -> List<Kind> {
   layout = Topology.new([:ligand, :protein, :water, :water, :ignored], atoms.map(atom => atom.0))
-  positions = atoms.map(atom => Point { x: atom.1, y: 0.0, z: 0.0 })
-  box = BoxSize { x: 20.0, y: 20.0, z: 20.0 }
-  found = find_contacts(layout, cutoffs, :rectangular(box), positions)
+  positions = along(:x, atoms.map(atom => atom.1))
+  found = find_contacts(layout, cutoffs, :rectangular(cube(20)), positions)
   expect found.all(contact => contact.ligand == 0 and contact.protein == 1)
   Kind.all.filter(kind => found.has(Contact { ligand: 0, protein: 1, kind }))
 }

@@ -2,11 +2,10 @@
 
 import /contacts { Progress, Settings, Tracker }
 import /src/episodes { Episode }
-import /src/samples { at }
+import /src/samples { at, cube }
 import /src/space { BoxSize }
 import /src/touching { Contact, Cutoffs, Kind }
 
-const cube = BoxSize { x: 20.0, y: 20.0, z: 20.0 }
 const residue = at(2, 19, 5)
 
 // These are places for the ligand.
@@ -20,13 +19,13 @@ fn start(grace_frames: Int) -> Tracker {
 
 test "a discarded frame's slice is refused, and makes no contact in the next frame" {
   var tracker = start(1)
-  expect tracker.begin_frame(cube) == 0
+  expect tracker.begin_frame(cube(20)) == 0
   _ = tracker.push_slice(0, 0, [beside])
   tracker.discard_frame()
   tracker.discard_frame()
-  expect tracker.begin_frame(BoxSize { ..cube, x: 0.0 }) fails :bad_box
+  expect tracker.begin_frame(BoxSize { ..cube(20), x: 0.0 }) fails :bad_box
 
-  number = tracker.begin_frame(cube)
+  number = tracker.begin_frame(cube(20))
   expect tracker.push_slice(0, 0, [beside]) fails :frame_not_open(0)
   expect tracker.push_slice(0, 0, []) fails :frame_not_open(0)
   expect number == 1
@@ -38,7 +37,7 @@ test "a discarded frame's slice is refused, and makes no contact in the next fra
 test "episodes go by the frames' numbers, and a discarded frame counts for nothing else" {
   var tracker = start(2), ended = List<Episode>()
   for frame in 0..8 {
-    expect tracker.begin_frame(cube) == frame and ended == []
+    expect tracker.begin_frame(cube(20)) == frame and ended == []
     match frame % 3 {
       0 => tracker.discard_frame()
       else => {
@@ -73,7 +72,7 @@ test "discarded frames only change a run's numbers, however their slices are res
   var tracker = start(grace_frames), ended = List<Episode>(), discarded = List<Int>()
   var plain = start(grace_frames), expected = List<Episode>(), numbers = List<Int>()
   for number, step in steps {
-    expect tracker.begin_frame(cube) == number
+    expect tracker.begin_frame(cube(20)) == number
     ligand = if step is :stay_apart { apart } else { beside }
     _ = tracker.push_slice(number, 0, [ligand])
     if step is :discard {
@@ -81,7 +80,7 @@ test "discarded frames only change a run's numbers, however their slices are res
       discarded.push(number)
     } else {
       ended.append(tracker.push_slice(number, 1, [residue]).episodes)
-      expected.append(plain.push_slice(plain.begin_frame(cube), 0, [ligand, residue]).episodes)
+      expected.append(plain.push_slice(plain.begin_frame(cube(20)), 0, [ligand, residue]).episodes)
       numbers.push(number)
     }
 

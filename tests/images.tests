@@ -4,7 +4,7 @@ import math
 import random
 import /contacts { Settings, Tracker }
 import /src/edges { BoxAngles, BoxEdges, BoxLengths }
-import /src/samples { at, other_edges, whole_box, whole_point }
+import /src/samples { along, at, cube, other_edges, whole_box, whole_point }
 import /src/space { BoxSize, Point }
 import /src/touching { Cutoffs, Kind }
 
@@ -12,10 +12,6 @@ fn start(direct: F64 = 4.0) -> Tracker {
   settings = Settings { cutoffs: Cutoffs { direct, bridge: 3.5 }, grace_frames: 1 }
   Tracker.new([:ligand, :protein], [0, 1], settings)
 }
-
-fn cube(side: F64) -> BoxSize { BoxSize { x: side, y: side, z: side } }
-
-fn on_x(x: F64) -> Point { at(x, 0, 0) }
 
 // Says whether the one frame so far had a direct contact.
 fn has_contact(tracker: Tracker) -> Bool {
@@ -39,14 +35,14 @@ fn touches(box: BoxSize, cutoff: F64, copies: [Point], ligand: Point) -> Bool {
 
 test "a pair that's right at the cutoff touches, whichever images are pushed and in any order" {
   choices: List<List<F64>> = [[4.0], [24.0], [-16.0], [4.0, 24.0], [24.0, 4.0]]
-  expect touches(cube(20), 3.6, each(choices).map(on_x), on_x(0.4))
+  expect touches(cube(20), 3.6, along(:x, each(choices)), at(0.4, 0, 0))
 }
 
 test "an image that's a thousand vast sides away is measured as finely as one in the box" {
-  residue = on_x(each(0.0, 1e15, 1e18, 2e18))
-  for x in [3.99, -3.99] { expect touches(cube(1e15), 4.0, [residue], on_x(x)) }
-  for x in [4.06, -4.06, 60.0] { expect not touches(cube(1e15), 4.0, [residue], on_x(x)) }
-  expect not touches(cube(1e9), 4.0, [on_x(1e12)], on_x(4.00006))
+  residue = at(each(0.0, 1e15, 1e18, 2e18), 0, 0)
+  for x in [3.99, -3.99] { expect touches(cube(1e15), 4.0, [residue], at(x, 0, 0)) }
+  for x in [4.06, -4.06, 60.0] { expect not touches(cube(1e15), 4.0, [residue], at(x, 0, 0)) }
+  expect not touches(cube(1e9), 4.0, [at(1e12, 0, 0)], at(4.00006, 0, 0))
 }
 
 // An axis on which two atoms are close. Its side and `first` are whole numbers of `unit`, and small

@@ -2,13 +2,12 @@
 
 import random
 import /contacts { Progress, Settings, Tracker }
-import /src/samples { at, staggered, whole_point }
+import /src/samples { at, cube, staggered, whole_point }
 import /src/space { BoxSize, Point }
 import /src/topology { Role }
 import /src/touching { Cutoffs, Kind }
 
 const settings = Settings { cutoffs: Cutoffs { direct: 4.0, bridge: 3.5 }, grace_frames: 1 }
-const cube = BoxSize { x: 20.0, y: 20.0, z: 20.0 }
 
 // These are the ligand, residues P and Q, a water and an ignored atom.
 const atoms: List<Point> = [at(2, 1, 5), at(12, 19, 5), at(2, 19, 5), at(2, 0, 7), at(10, 10, 10)]
@@ -19,7 +18,7 @@ type Shape = rectangular | skewed
 
 fn begin(edit tracker: Tracker, shape: Shape) -> Int {
   match shape {
-    :rectangular => tracker.begin_frame(cube)
+    :rectangular => tracker.begin_frame(cube(20))
     :skewed => tracker.begin_frame_with_edges(staggered)
   }
 }
@@ -97,7 +96,7 @@ test "a frame that follows a discarded one starts with no atoms" {
   var tracker = start()
   _ = push(edit tracker, 0, 2, each(atoms, with_atom(q, at(9, 9, 9))))
   tracker.discard_frame()
-  expect tracker.begin_frame(cube) == 1
+  expect tracker.begin_frame(cube(20)) == 1
   expect tracker.push_slice(1, 1, atoms[1..]).missing_atoms == 1
   expect tracker.push_slice(1, 0, atoms[..2]).missing_atoms == 0
   expect totals(tracker) == once_in_each_way(q)
@@ -139,7 +138,7 @@ test "a slice may come again after its frame's last atom, until the next frame i
   var tracker = start()
   _ = push(edit tracker, 0, 4)
   apart = with_atom(0, at(2, 10, 15))
-  ended = tracker.push_slice(tracker.begin_frame(cube), 0, apart).episodes
+  ended = tracker.push_slice(tracker.begin_frame(cube(20)), 0, apart).episodes
   expect ended.map(episode => (episode.contact.protein, episode.contact.kind))
     == Kind.all.map(kind => (q, kind))
   expect ended.all(episode => episode.first_frame == 0 and episode.last_frame == 0)
@@ -147,7 +146,7 @@ test "a slice may come again after its frame's last atom, until the next frame i
 
   expect tracker.push_slice(1, 0, apart) == nothing_new
   expect tracker.frames_completed() == 2 and totals(tracker) == once_in_each_way(q)
-  expect tracker.begin_frame(cube) == 2
+  expect tracker.begin_frame(cube(20)) == 2
   expect tracker.push_slice(1, 0, apart) fails :frame_not_open(1)
 }
 
@@ -160,7 +159,7 @@ test "a late slice is checked in its own frame's box, like any other" {
   expect tracker.push_slice(0, p, [atoms[q]]) fails :repeated_atom(p)
   expect tracker.push_slice(0, p, [atoms[p] + staggered.b]) == nothing_new
 
-  _ = tracker.push_slice(tracker.begin_frame(cube), 0, atoms)
+  _ = tracker.push_slice(tracker.begin_frame(cube(20)), 0, atoms)
   expect tracker.push_slice(1, 4, [at(0, 0, 3e7)]) == nothing_new
   expect push(edit tracker, 0, 4) fails :frame_not_open(0)
 }
@@ -169,7 +168,7 @@ test "a late slice outlasts calls that change nothing, but not the end of the ru
   var tracker = start()
   _ = push(edit tracker, 0, 4)
   tracker.discard_frame()
-  expect tracker.begin_frame(BoxSize { ..cube, x: 0.0 }) fails :bad_box
+  expect tracker.begin_frame(BoxSize { ..cube(20), x: 0.0 }) fails :bad_box
   expect tracker.push_slice(0, 1, atoms[1..3]) == nothing_new
   expect tracker.finish().size == 3
   expect push(edit tracker, 0, 4) fails :run_finished
@@ -178,7 +177,7 @@ test "a late slice outlasts calls that change nothing, but not the end of the ru
 test "once the next frame has been begun and discarded, only an empty slice may be late" {
   var tracker = start()
   _ = push(edit tracker, 0, 4)
-  _ = tracker.push_slice(tracker.begin_frame(cube), 0, atoms[..each(0, 2)])
+  _ = tracker.push_slice(tracker.begin_frame(cube(20)), 0, atoms[..each(0, 2)])
   tracker.discard_frame()
   expect push(edit tracker, 0, 4) fails :frame_not_open(0)
   expect tracker.push_slice(0, 0, []) == nothing_new
