@@ -1,24 +1,13 @@
 // Frames that are discarded, and the numbers of those that follow.
 
-import /contacts { Progress, Settings, Tracker }
 import /src/episodes { Episode }
-import /src/samples { at, cube }
+import /src/samples { cube }
 import /src/space { BoxSize }
-import /src/touching { Contact, Cutoffs, Kind }
-
-const residue = at(2, 19, 5)
-
-// These are places for the ligand.
-const beside = at(2, 1, 5)
-const apart = at(2, 10, 15)
-
-fn start(grace_frames: Int) -> Tracker {
-  cutoffs = Cutoffs { direct: 4.0, bridge: 3.5 }
-  Tracker.new([:ligand, :protein], [0, 1], Settings { cutoffs, grace_frames })
-}
+import /src/touching { Contact, Kind }
+import ./helpers { System, apart, beside, nothing_new, pair, play, rectangular, residue, start }
 
 test "a discarded frame's slice is refused, and makes no contact in the next frame" {
-  var tracker = start(1)
+  var tracker = start(pair)
   expect tracker.begin_frame(cube(20)) == 0
   _ = tracker.push_slice(0, 0, [beside])
   tracker.discard_frame()
@@ -35,7 +24,7 @@ test "a discarded frame's slice is refused, and makes no contact in the next fra
 }
 
 test "episodes go by the frames' numbers, and a discarded frame counts for nothing else" {
-  var tracker = start(2), ended = List<Episode>()
+  var tracker = start(System { ..pair, grace_frames: 2 }), ended = List<Episode>()
   for frame in 0..8 {
     expect tracker.begin_frame(cube(20)) == frame and ended == []
     match frame % 3 {
@@ -56,7 +45,7 @@ test "episodes go by the frames' numbers, and a discarded frame counts for nothi
     cut_by_end: false,
   })
 
-  expect tracker.push_slice(7, 0, [apart, residue]) == Progress { missing_atoms: 0, episodes: [] }
+  expect tracker.push_slice(7, 0, [apart, residue]) == nothing_new
   expect tracker.push_slice(6, 0, [apart, residue]) fails :frame_not_open(6)
   expect tracker.frames_completed() == 5 and tracker.totals().map(total => total.frames) == [2, 2]
   expect tracker.finish() == []
@@ -68,9 +57,9 @@ type Steps = List<Step> where it.size <= 40
 test "discarded frames only change a run's numbers, however their slices are resent" (
   steps: Steps,
 ) {
-  grace_frames = each(1, 3)
-  var tracker = start(grace_frames), ended = List<Episode>(), discarded = List<Int>()
-  var plain = start(grace_frames), expected = List<Episode>(), numbers = List<Int>()
+  system = System { ..pair, grace_frames: each(1, 3) }
+  var tracker = start(system), ended = List<Episode>(), discarded = List<Int>()
+  var plain = start(system), expected = List<Episode>(), numbers = List<Int>()
   for number, step in steps {
     expect tracker.begin_frame(cube(20)) == number
     ligand = if step is :stay_apart { apart } else { beside }
@@ -80,7 +69,7 @@ test "discarded frames only change a run's numbers, however their slices are res
       discarded.push(number)
     } else {
       ended.append(tracker.push_slice(number, 1, [residue]).episodes)
-      expected.append(plain.push_slice(plain.begin_frame(cube(20)), 0, [ligand, residue]).episodes)
+      expected.append(play(edit plain, rectangular, [[ligand, residue]]))
       numbers.push(number)
     }
 

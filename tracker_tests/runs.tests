@@ -1,36 +1,20 @@
+// Whole runs.
+
 import random
-import ./src/samples { along, cube }
-import ./src/touching { Contact, Kind }
-
-const box = cube(10)
-const settings = Settings { cutoffs: Cutoffs { direct: 1.5, bridge: 1.0 }, grace_frames: 2 }
-
-// These are frames of one ligand atom, one protein atom and one water atom.
-const apart = along(:x, [5.0, 0.5, 7.0])
-const direct = along(:x, [9.5, 0.5, 7.0])
-const bridged = along(:x, [8.5, 0.5, 9.5])
-
-fn three_atoms() -> Tracker {
-  Tracker.new([:ligand, :protein, :water], [0, 1, 2], settings)
-}
-
-fn Tracker.play(edit self, frames: [List<Point>]) -> List<Episode> {
-  var ended = List<Episode>()
-  for positions in frames {
-    number = @begin_frame(box)
-    ended.append(@push_slice(number, 0, positions).episodes)
-  }
-
-  ended
-}
-
-fn spans(found: [Episode]) -> List<(Kind, Int, Int)> {
-  found.map(episode => (episode.contact.kind, episode.first_frame, episode.last_frame))
+import /contacts { Progress }
+import /src/episodes { Episode }
+import /src/samples { along, at, cube }
+import /src/space { BoxSize, Point }
+import /src/topology { Role }
+import /src/touching { Cutoffs }
+import ./helpers {
+  System, begin, bridged, direct, no_contact, nothing_new, play, spans, start, trio, trio_box,
 }
 
 test "a contact that a water takes over is one episode of the kind `either`" {
-  var tracker = three_atoms()
-  ended = tracker.play([apart, apart, direct, direct, apart, bridged, apart, apart])
+  var tracker = start(trio)
+  frames = [no_contact, no_contact, direct, direct, no_contact, bridged, no_contact, no_contact]
+  ended = play(edit tracker, trio_box, frames)
   expect spans(ended) == [(:direct, 2, 3), (:bridged, 5, 5), (:either, 2, 5)]
   expect ended.all(episode => not episode.cut_by_start and not episode.cut_by_end)
   expect tracker.finish() == []
@@ -39,37 +23,36 @@ test "a contact that a water takes over is one episode of the kind `either`" {
 }
 
 test "each frame is measured in its own box" {
-  var tracker = three_atoms()
+  var tracker = start(trio)
   for x in [10.0, 11.0] {
-    number = tracker.begin_frame(BoxSize { ..box, x })
-    _ = tracker.push_slice(number, 0, direct)
+    play(edit tracker, :sides(BoxSize { ..cube(10), x }), [direct])
   }
 
   expect spans(tracker.finish()) == [(:direct, 0, 0), (:either, 0, 0)]
 }
 
 test "a frame with atoms missing isn't counted, and has to be completed or discarded" {
-  var tracker = three_atoms()
-  expect tracker.begin_frame(box) == 0
+  var tracker = start(trio)
+  expect begin(edit tracker, trio_box) == 0
   expect tracker.push_slice(0, 0, direct[..2]) == Progress { missing_atoms: 1, episodes: [] }
-  expect tracker.begin_frame(box) fails :frame_incomplete(1)
+  expect begin(edit tracker, trio_box) fails :frame_incomplete(1)
   expect tracker.finish() fails :frame_incomplete(1)
   expect tracker.totals() == [] and tracker.frames_completed() == 0
 
   tracker.discard_frame()
-  expect tracker.play([bridged]) == []
+  expect play(edit tracker, trio_box, [bridged]) == []
   expect spans(tracker.finish()) == [(:bridged, 1, 1), (:either, 1, 1)]
 }
 
 test "a discarded frame leaves behind neither its atoms nor its box, and its number is skipped" {
-  var tracker = three_atoms()
-  _ = tracker.play([apart])
-  expect tracker.begin_frame(BoxSize { ..box, x: 50.0 }) == 1
-  expect tracker.push_slice(1, 0, apart[..2]).missing_atoms == 1
+  var tracker = start(trio)
+  play(edit tracker, trio_box, [no_contact])
+  expect tracker.begin_frame(BoxSize { ..cube(10), x: 50.0 }) == 1
+  expect tracker.push_slice(1, 0, no_contact[..2]).missing_atoms == 1
   tracker.discard_frame()
-  expect tracker.push_slice(1, 2, apart[2..]) fails :frame_not_open(1)
+  expect tracker.push_slice(1, 2, no_contact[2..]) fails :frame_not_open(1)
 
-  expect tracker.begin_frame(box) == 2
+  expect begin(edit tracker, trio_box) == 2
   expect tracker.push_slice(2, 3, []).missing_atoms == 3
   expect tracker.push_slice(2, 2, direct[2..]).missing_atoms == 2
   expect tracker.push_slice(2, 0, direct[..2]).missing_atoms == 0
@@ -79,21 +62,21 @@ test "a discarded frame leaves behind neither its atoms nor its box, and its num
 }
 
 test "a slice has to be for the open frame, or the one that was just completed" {
-  var tracker = three_atoms()
+  var tracker = start(trio)
   expect tracker.push_slice(0, 0, direct) fails :frame_not_open(0)
-  _ = tracker.play([direct])
+  play(edit tracker, trio_box, [direct])
   expect tracker.push_slice(0, 0, direct[..1]).missing_atoms == 0
   expect tracker.push_slice(1, 0, direct[..1]) fails :frame_not_open(1)
-  expect tracker.begin_frame(box) == 1
+  expect begin(edit tracker, trio_box) == 1
   expect tracker.push_slice(0, 0, direct) fails :frame_not_open(0)
   expect tracker.push_slice(2, 0, direct) fails :frame_not_open(2)
 }
 
 test "a finished run stays finished" {
-  var tracker = three_atoms()
+  var tracker = start(trio)
   expect tracker.finish() == []
   tracker.discard_frame()
-  expect tracker.begin_frame(box) fails :run_finished
+  expect begin(edit tracker, trio_box) fails :run_finished
   expect tracker.push_slice(0, 0, direct) fails :run_finished
   expect tracker.finish() fails :run_finished
 }
@@ -101,13 +84,17 @@ test "a finished run stays finished" {
 test "bad settings and boxes are refused" {
   bad = each(0.0, -1.0, F64.nan(), F64.infinity())
   for cutoffs in [Cutoffs { direct: bad, bridge: 1.0 }, Cutoffs { direct: 1.0, bridge: bad }] {
-    expect Tracker.new([], [], Settings { ..settings, cutoffs }) fails :bad_cutoff
+    expect start(System { roles: [], cutoffs }) fails :bad_cutoff
   }
 
-  expect Tracker.new([], [], Settings { ..settings, grace_frames: -1 }) fails :negative_grace
+  expect start(System { roles: [], grace_frames: -1 }) fails :negative_grace
 
-  var tracker = three_atoms()
-  for size in [BoxSize { ..box, x: bad }, BoxSize { ..box, y: bad }, BoxSize { ..box, z: bad }] {
+  var tracker = start(trio)
+  for size in [
+    BoxSize { ..cube(10), x: bad },
+    BoxSize { ..cube(10), y: bad },
+    BoxSize { ..cube(10), z: bad },
+  ] {
     expect tracker.begin_frame(size) fails :bad_box
   }
 }
@@ -115,7 +102,7 @@ test "bad settings and boxes are refused" {
 test "neither slicing nor refused slices change the answer" (seed: u32) {
   var rng = random.new(seed)
   roles = List.filled_by(12, group => Role.all[group % 3])
-  var whole = Tracker.new(roles, List.filled_by(24, atom => atom / 2), settings)
+  var whole = start(System { ..trio, roles, atoms_per_group: 2 })
   var sliced = copy whole
 
   for _ in 0..8 {
@@ -124,7 +111,7 @@ test "neither slicing nor refused slices change the answer" (seed: u32) {
     var starts = List.filled_by(positions.size.ceil_div(size), at => at * size)
     rng.shuffle(edit starts)
 
-    number = sliced.begin_frame(box)
+    number = begin(edit sliced, trio_box)
     var ended = List<Episode>()
     for start in starts {
       expect sliced.push_slice(number, start, along(:x, [F64.nan()])) fails :not_finite(_)
@@ -132,7 +119,7 @@ test "neither slicing nor refused slices change the answer" (seed: u32) {
       ended.append(sliced.push_slice(number, start, slice).episodes)
     }
 
-    expect ended == whole.play([positions])
+    expect ended == play(edit whole, trio_box, [positions])
     expect sliced.totals() == whole.totals()
   }
 
@@ -140,10 +127,10 @@ test "neither slicing nor refused slices change the answer" (seed: u32) {
 }
 
 test "a ligand that has flown off touches only the residue that its image is next to" {
-  var tracker = Tracker.new([:ligand, :protein, :protein, :protein], [0, 1, 2, 3], settings)
+  var tracker = start(System { ..trio, roles: [:ligand, :protein, :protein, :protein] })
 
   // 1e20 is a whole number of boxes from 0.
-  _ = tracker.play([along(:x, [1.0e20, 0.5, 3.0, 5.0])])
+  play(edit tracker, trio_box, [along(:x, [1.0e20, 0.5, 3.0, 5.0])])
   expect tracker.totals().map(total => total.contact.protein) == [1, 1]
 }
 
@@ -172,22 +159,22 @@ test "atoms touch what their images in the box do, however far away they are" (s
   }
 
   size = BoxSize { x: F64(sides[0]) * unit, y: F64(sides[1]) * unit, z: F64(sides[2]) * unit }
-  scaled = Settings { ..settings, cutoffs: Cutoffs { direct: 1.5 * unit, bridge: 2.0 * unit } }
+  cutoffs = Cutoffs { direct: 1.5 * unit, bridge: 2.0 * unit }
   roles = List.filled_by(24, group => Role.all[group % 3])
-  totals = [far, inside].map(positions => {
-    var tracker = Tracker.new(roles, List.filled_by(24, atom => atom), scaled)
-    _ = tracker.push_slice(tracker.begin_frame(size), 0, positions)
+  found = [far, inside].map(positions => {
+    var tracker = start(System { roles, cutoffs })
+    play(edit tracker, :sides(size), [positions])
     tracker.totals()
   })
 
-  expect totals[0] == totals[1]
+  expect found[0] == found[1]
 }
 
 test "a worker that has no atoms may push last" {
-  var tracker = three_atoms()
-  number = tracker.begin_frame(box)
+  var tracker = start(trio)
+  number = begin(edit tracker, trio_box)
   _ = tracker.push_slice(number, 0, direct)
-  expect tracker.push_slice(number, 3, []) == Progress { missing_atoms: 0, episodes: [] }
+  expect tracker.push_slice(number, 3, []) == nothing_new
   expect tracker.frames_completed() == 1
 }
 
@@ -197,11 +184,11 @@ test "any slices that cover a frame are accepted, in any order" (cuts: List<Cut>
   var rng = random.new(seed)
   ends = [0] + cuts.map(cut => Int(cut)).sorted() + [3]
   var slices = List.filled_by(ends.size - 1, at => (ends[at], ends[at + 1]))
-  var whole = three_atoms(), sliced = three_atoms()
+  var whole = start(trio), sliced = start(trio)
 
-  for positions in [direct, apart, apart, bridged] {
+  for positions in [direct, no_contact, no_contact, bridged] {
     rng.shuffle(edit slices)
-    number = sliced.begin_frame(box)
+    number = begin(edit sliced, trio_box)
     var missing = 3, ended = List<Episode>()
     for (start, end) in slices {
       progress = sliced.push_slice(number, start, positions[start..end])
@@ -210,18 +197,18 @@ test "any slices that cover a frame are accepted, in any order" (cuts: List<Cut>
       ended.append(progress.episodes)
     }
 
-    expect ended == whole.play([positions])
+    expect ended == play(edit whole, trio_box, [positions])
   }
 
   expect sliced.totals() == whole.totals() and sliced.finish() == whole.finish()
 }
 
 test "a late empty slice has to be in range, and for the frame that was just completed" {
-  var tracker = three_atoms()
+  var tracker = start(trio)
   expect tracker.push_slice(-1, 0, []) fails :frame_not_open(-1)
-  _ = tracker.play([direct, direct])
+  play(edit tracker, trio_box, [direct, direct])
   expect tracker.push_slice(each(-1, 0, 2), 0, []) fails :frame_not_open(_)
   expect tracker.push_slice(1, each(-1, 4), []) fails :slice_out_of_range
-  _ = tracker.begin_frame(box)
+  begin(edit tracker, trio_box)
   expect tracker.push_slice(1, 0, []) fails :frame_not_open(1)
 }

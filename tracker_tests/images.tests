@@ -2,35 +2,25 @@
 
 import math
 import random
-import /contacts { Settings, Tracker }
+import /contacts { Tracker }
 import /src/edges { BoxAngles, BoxEdges, BoxLengths }
 import /src/samples { along, at, cube, other_edges, whole_box, whole_point }
 import /src/space { BoxSize, Point }
-import /src/touching { Cutoffs, Kind }
+import /src/touching { Cutoffs }
+import ./helpers { System, once_directly, p, pair, start, totals }
 
-fn start(direct: F64 = 4.0) -> Tracker {
-  settings = Settings { cutoffs: Cutoffs { direct, bridge: 3.5 }, grace_frames: 1 }
-  Tracker.new([:ligand, :protein], [0, 1], settings)
-}
-
-// Says whether the one frame so far had a direct contact.
-fn has_contact(tracker: Tracker) -> Bool {
-  totals = tracker.totals().map(total => (total.contact.kind, total.frames))
-  expect tracker.frames_completed() == 1
-  expect totals == [] or totals == [(Kind.direct, 1), (Kind.either, 1)]
-  not totals.is_empty()
-}
-
-// Pushes each copy of the residue, and then the ligand.
+// Pushes each copy of the residue, and then the ligand. Says whether they touch.
 fn touches(box: BoxSize, cutoff: F64, copies: [Point], ligand: Point) -> Bool {
-  var tracker = start(cutoff)
+  var tracker = start(System { ..pair, cutoffs: Cutoffs { ..pair.cutoffs, direct: cutoff } })
   _ = tracker.begin_frame(box)
-  for residue in copies {
-    expect tracker.push_slice(0, 1, [residue]).missing_atoms == 1
+  for position in copies {
+    expect tracker.push_slice(0, 1, [position]).missing_atoms == 1
   }
 
   _ = tracker.push_slice(0, 0, [ligand])
-  has_contact(tracker)
+  expect tracker.frames_completed() == 1
+  expect totals(tracker) == [] or totals(tracker) == once_directly(p)
+  totals(tracker) != []
 }
 
 test "a pair that's right at the cutoff touches, whichever images are pushed and in any order" {
@@ -39,9 +29,9 @@ test "a pair that's right at the cutoff touches, whichever images are pushed and
 }
 
 test "an image that's a thousand vast sides away is measured as finely as one in the box" {
-  residue = at(each(0.0, 1e15, 1e18, 2e18), 0, 0)
-  for x in [3.99, -3.99] { expect touches(cube(1e15), 4.0, [residue], at(x, 0, 0)) }
-  for x in [4.06, -4.06, 60.0] { expect not touches(cube(1e15), 4.0, [residue], at(x, 0, 0)) }
+  position = at(each(0.0, 1e15, 1e18, 2e18), 0, 0)
+  for x in [3.99, -3.99] { expect touches(cube(1e15), 4.0, [position], at(x, 0, 0)) }
+  for x in [4.06, -4.06, 60.0] { expect not touches(cube(1e15), 4.0, [position], at(x, 0, 0)) }
   expect not touches(cube(1e9), 4.0, [at(1e12, 0, 0)], at(4.00006, 0, 0))
 }
 
@@ -97,18 +87,18 @@ const pyramid = BoxEdges { a: at(30, 0, 0), b: at(0, 30, 0), c: at(15, 15, 21) }
 const octahedron = BoxEdges { a: at(-30, 30, 30), b: at(30, -30, 30), c: at(30, 30, -30) }
 
 test "a skewed box accepts an exact image of an atom that's on a face, in either order" {
-  (box, copies, residue) = each(
+  (box, copies, position) = each(
     (pyramid, [at(0, 15, 0), at(0, 45, 0)], at(0, 18, 0)),
     (octahedron, [at(43, 40, -13), at(-47, 70, 17)], at(43, 43, -13)),
   )
 
   first = each(0, 1)
-  var tracker = start()
+  var tracker = start(pair)
   _ = tracker.begin_frame_with_edges(box)
   expect tracker.push_slice(0, 0, [copies[first]]).missing_atoms == 1
   expect tracker.push_slice(0, 0, [copies[1 - first]]).missing_atoms == 1
-  _ = tracker.push_slice(0, 1, [residue])
-  expect has_contact(tracker)
+  _ = tracker.push_slice(0, 1, [position])
+  expect tracker.frames_completed() == 1 and totals(tracker) == once_directly(p)
 }
 
 test "a copy that's only near an image is still in another place" {
@@ -122,7 +112,7 @@ test "a copy that's only near an image is still in another place" {
     ),
   )
 
-  var tracker = start()
+  var tracker = start(pair)
   _ = tracker.push_slice(tracker.begin_frame_with_edges(box), 0, [first])
   expect tracker.push_slice(0, 0, [second]) fails :repeated_atom(0)
 }
@@ -182,7 +172,7 @@ test "a skewed box accepts every exact image, and none that's off by more than i
 
     first = exact_image(box, point, boxes[0]) else continue
     second = exact_image(box, point, boxes[1]) else continue
-    var tracker = start()
+    var tracker = start(pair)
     _ = tracker.begin_frame_with_edges(box)
     check_both_accepted(tracker, first, second)
     tried += 1
@@ -211,7 +201,7 @@ test "a box that's given by angles accepts exact images along each edge that lie
     (BoxAngles { alpha: 90.0, beta: 90.0, gamma: tilt }, [at(a, 0, 0), at(0, 0, c)]),
   )
 
-  var tracker = start()
+  var tracker = start(pair)
   _ = tracker.begin_frame_with_angles(BoxLengths { a, b, c }, angles)
   point = whole_point(edit rng, 200) / 2.0
   for edge in edges {

@@ -1,77 +1,58 @@
 // Whole runs in boxes that are given by their edges, or by lengths and angles.
 
-import /contacts { Settings, Tracker }
 import /src/edges { BoxAngles, BoxEdges, BoxLengths }
 import /src/episodes { Episode }
 import /src/samples { at, staggered }
 import /src/space { BoxSize, Point }
-import /src/touching { Contact, Cutoffs, Kind }
-
-const settings = Settings { cutoffs: Cutoffs { direct: 4.0, bridge: 3.5 }, grace_frames: 3 }
-
-// The ligand is group 0, and these are residues.
-const p = 1
-const q = 2
-const atoms = [at(2, 1, 5), at(12, 19, 5), at(2, 19, 5)]
-
-fn two_residues() -> Tracker {
-  Tracker.new([:ligand, :protein, :protein], [0, 1, 2], settings)
+import /src/touching { Contact, Kind }
+import ./helpers {
+  GivenBox, System, atoms, begin, once_directly, p, pair, play, push, q, skewed, start, totals,
+  with_atom,
 }
+
+const two_residues = System { roles: [:ligand, :protein, :protein], grace_frames: 3 }
 
 fn lengths(a: F64, b: F64, c: F64) -> BoxLengths { BoxLengths { a, b, c } }
 fn angles(alpha: F64, beta: F64, gamma: F64) -> BoxAngles { BoxAngles { alpha, beta, gamma } }
 
-type Form = sides | edges | angles
-
-fn begin_rectangular(edit tracker: Tracker, form: Form, x: F64, y: F64, z: F64) -> Int {
-  match form {
-    :sides => tracker.begin_frame(BoxSize { x, y, z })
-    :edges =>
-      tracker.begin_frame_with_edges(BoxEdges { a: at(x, 0, 0), b: at(-0.0, y, 0), c: at(0, 0, z) })
-    :angles => tracker.begin_frame_with_angles(lengths(x, y, z), angles(90, 90, 90))
-  }
+// Returns the rectangular box with these sides, in each form.
+fn in_every_form(x: F64, y: F64, z: F64) -> List<GivenBox> {
+  [
+    :sides(BoxSize { x, y, z }),
+    :edges(BoxEdges { a: at(x, 0, 0), b: at(-0.0, y, 0), c: at(0, 0, z) }),
+    :angles(lengths(x, y, z), angles(90, 90, 90)),
+  ]
 }
-
-// Completes frame 0, and returns each residue that the ligand touches, and how.
-fn touched(edit tracker: Tracker, positions: [Point]) -> List<(Int, Kind)> {
-  expect tracker.push_slice(0, 0, positions).missing_atoms == 0
-  tracker.totals().map(total => (total.contact.protein, total.contact.kind))
-}
-
-fn directly(residue: Int) -> List<(Int, Kind)> { [(residue, :direct), (residue, :either)] }
 
 test "a ligand touches across a skewed face, whichever edges describe it" {
   left_handed = BoxEdges { a: at(70, 20, 0), b: at(20, 0, 0), c: at(10, 20, 20) }
-  var tracker = two_residues()
-  _ = tracker.begin_frame_with_edges(each(staggered, left_handed, BoxEdges {
-    ..staggered,
-    c: at(0, 0, 1e9),
-  }))
-
-  expect touched(edit tracker, atoms) == directly(p)
+  var tracker = start(two_residues)
+  box = each(staggered, left_handed, BoxEdges { ..staggered, c: at(0, 0, 1e9) })
+  play(edit tracker, :edges(box), [atoms[..3]])
+  expect totals(tracker) == once_directly(p)
 }
 
 test "a water bridges across the faces of a truncated octahedron" {
-  var tracker = Tracker.new([:ligand, :protein, :water], [0, 2, 1], settings)
-  _ = tracker.begin_frame_with_angles(
-    lengths(60, 60, 60),
-    angles(109.4712206, 109.4712206, 109.4712206),
-  )
-  positions = [at(1, 0, 0), at(24, 28.3, 49), at(-13, 56.6, 0)]
-  expect touched(edit tracker, positions) == [(p, :bridged), (p, :either)]
+  var tracker = start(System { roles: [:ligand, :protein, :water] })
+  box = GivenBox.angles(lengths(60, 60, 60), angles(109.4712206, 109.4712206, 109.4712206))
+  play(edit tracker, box, [[at(1, 0, 0), at(-13, 56.6, 0), at(24, 28.3, 49)]])
+  expect totals(tracker) == [(p, :bridged, 1), (p, :either, 1)]
 }
 
 test "alpha is between b and c, and beta is between a and c" {
-  (alpha, beta, expected) = each((90.0, 60.0, directly(p)), (60.0, 90.0, List<(Int, Kind)>()))
-  var tracker = Tracker.new([:ligand, :protein], [0, 1], settings)
-  _ = tracker.begin_frame_with_angles(lengths(20, 30, 40), angles(alpha, beta, 90))
-  expect touched(edit tracker, [at(0, 0, 1), at(20, 0, 33)]) == expected
+  (alpha, beta, expected) =
+    each((90.0, 60.0, once_directly(p)), (60.0, 90.0, List<(Int, Kind, Int)>()))
+  var tracker = start(pair)
+  box = GivenBox.angles(lengths(20, 30, 40), angles(alpha, beta, 90))
+  play(edit tracker, box, [[at(0, 0, 1), at(20, 0, 33)]])
+  expect totals(tracker) == expected
 }
 
 test "the nearest image is found in a tilted box that's thinner than the cutoff" {
-  var tracker = two_residues()
-  _ = tracker.begin_frame_with_edges(BoxEdges { a: at(10, 0, 0), b: at(5, 3, 0), c: at(0, 0, 50) })
-  expect touched(edit tracker, [at(0, 0, 0), at(5, 5, 0), at(5, 5, 3.5)]) == directly(p)
+  var tracker = start(two_residues)
+  box = BoxEdges { a: at(10, 0, 0), b: at(5, 3, 0), c: at(0, 0, 50) }
+  play(edit tracker, :edges(box), [[at(0, 0, 0), at(5, 5, 0), at(5, 5, 3.5)]])
+  expect totals(tracker) == once_directly(p)
 }
 
 fn both_kinds(episode: Episode) -> List<Episode> {
@@ -79,17 +60,11 @@ fn both_kinds(episode: Episode) -> List<Episode> {
 }
 
 test "episodes and totals carry on as the box changes its form and shape" {
-  var tracker = two_residues(), ended = List<Episode>()
-  for frame in 0..8 {
-    number = match frame {
-      0 | 1 | 4 => tracker.begin_frame_with_edges(staggered)
-      2 => begin_rectangular(edit tracker, :sides, 20, 20, 20)
-      3 => begin_rectangular(edit tracker, :edges, 20, 20, 20)
-      else => begin_rectangular(edit tracker, :angles, 20, 20, 20)
-    }
-
-    expect number == frame and ended == []
-    ended = tracker.push_slice(frame, 0, atoms).episodes
+  var tracker = start(two_residues), ended = List<Episode>()
+  cubes = in_every_form(20, 20, 20)
+  for frame, box in [skewed, skewed, cubes[0], cubes[1], skewed, cubes[2], cubes[2], cubes[2]] {
+    expect begin(edit tracker, box) == frame and ended == []
+    ended = tracker.push_slice(frame, 0, atoms[..3]).episodes
   }
 
   expect ended == both_kinds(Episode {
@@ -114,24 +89,20 @@ test "episodes and totals carry on as the box changes its form and shape" {
 }
 
 test "a cube keeps its ties and its distant atoms, in every form" {
-  var tracker = two_residues()
-  _ = begin_rectangular(edit tracker, each(Form.all), 20, 20, 20)
-  expect touched(edit tracker, [at(1, 1, 1), at(1, 17, 1), at(1e20, 1, 1)])
-    == directly(p) + directly(q)
+  var tracker = start(two_residues)
+  play(edit tracker, each(in_every_form(20, 20, 20)), [[at(1, 1, 1), at(1, 17, 1), at(1e20, 1, 1)]])
+  expect totals(tracker) == once_directly(p) + once_directly(q)
 }
 
 test "a rectangular box keeps its own sides and limits, in every form" {
-  form = each(Form.all)
-  var tracker = two_residues()
-  expect begin_rectangular(
-    edit tracker,
-    form,
-    20,
-    each(1e-200, 1e200, F64.infinity()),
-    20,
-  ) fails :bad_box
-  _ = begin_rectangular(edit tracker, form, 1e-100, 20, 1e100)
-  expect touched(edit tracker, [at(1, 1, 1), at(9, 19, 1), at(1, 1, 19)]) == directly(p)
+  var tracker = start(two_residues)
+  for bad in in_every_form(20, each(1e-200, 1e200, F64.infinity()), 20) {
+    expect begin(edit tracker, bad) fails :bad_box
+  }
+
+  box = each(in_every_form(1e-100, 20, 1e100))
+  play(edit tracker, box, [[at(1, 1, 1), at(9, 19, 1), at(1, 1, 19)]])
+  expect totals(tracker) == once_directly(p)
 }
 
 test "a box is skewed if its edges are only just off the axes, or backward, or out of order" {
@@ -146,13 +117,13 @@ test "a box is skewed if its edges are only just off the axes, or backward, or o
   }
 
   box = each(boxes)
-  var tracker = two_residues()
+  var tracker = start(two_residues)
   _ = tracker.begin_frame_with_edges(BoxEdges { a: box[0], b: box[1], c: box[2] })
   expect tracker.push_slice(0, 0, [at(1e20, 1, 1)]) fails :too_far(0)
 }
 
 test "a bad box is refused for its own reason, and begins no frame" {
-  var tracker = two_residues()
+  var tracker = start(two_residues)
   (a, b) = (at(20, 0, 0), at(0, 20, 0))
   for c in [at(20, 20, 0), at(20, 0, 0.01)] {
     expect tracker.begin_frame_with_edges(BoxEdges { a, b, c }) fails :flat_box
@@ -186,24 +157,25 @@ test "a bad box is refused for its own reason, and begins no frame" {
 }
 
 test "a box that's out of turn is refused for that, whether it's good or bad" {
-  var tracker = two_residues()
+  var tracker = start(two_residues)
   _ = tracker.begin_frame_with_angles(lengths(1e-15, 20, 1e15), angles(80, 70, 60))
-  (form, side) = (each(Form.all), each(20.0, F64.nan()))
-  expect begin_rectangular(edit tracker, form, side, 20, 20) fails :frame_incomplete(3)
+  box = each(in_every_form(each(20.0, F64.nan()), 20, 20))
+  expect begin(edit tracker, box) fails :frame_incomplete(3)
   tracker.discard_frame()
   _ = tracker.finish()
-  expect begin_rectangular(edit tracker, form, side, 20, 20) fails :run_finished
+  expect begin(edit tracker, box) fails :run_finished
 }
 
 test "an atom may be up to a million skewed boxes away" {
-  var tracker = two_residues()
+  var tracker = start(two_residues)
   _ = tracker.begin_frame_with_edges(staggered)
-  expect tracker.push_slice(0, 0, [atoms[0], at(12, 19, 30_000_000), atoms[2]]) fails :too_far(1)
-  expect touched(edit tracker, [atoms[0], at(9_000_012, 18_000_019, 5), atoms[2]]) == directly(p)
+  expect push(edit tracker, 0, 2, with_atom(p, at(12, 19, 30_000_000))) fails :too_far(1)
+  expect push(edit tracker, 0, 2, with_atom(p, at(9_000_012, 18_000_019, 5))) == 0
+  expect totals(tracker) == once_directly(p)
 }
 
 test "the first distant atom is named, even an ignored one, unless there's another reason" {
-  var tracker = Tracker.new([:ignored], [0, 0, 0, 0, 0], settings)
+  var tracker = start(System { roles: [:ignored], atoms_per_group: 5 })
   (near, far) = (at(1, 1, 1), at(0, 0, -3e7))
   _ = tracker.push_slice(tracker.begin_frame_with_edges(staggered), 4, [near])
   expect tracker.push_slice(0, 1, [near, far, far]) fails :too_far(2)
@@ -220,16 +192,9 @@ test "any numbers are refused or measured, and atoms that coincide touch" (
   corners: BoxAngles,
   point: Point,
 ) {
-  for form in [Form.edges, Form.angles] {
-    var tracker = Tracker.new([:ligand, :protein], [0, 1], settings)
-    frame = (if form is :edges {
-      tracker.begin_frame_with_edges(box)
-    } else {
-      tracker.begin_frame_with_angles(sizes, corners)
-    }) catch _ {
-      continue
-    }
-
+  for given in [GivenBox.edges(box), GivenBox.angles(sizes, corners)] {
+    var tracker = start(pair)
+    frame = begin(edit tracker, given) catch _ { continue }
     _ = tracker.push_slice(frame, 0, [point, point]) catch e {
       expect e is :not_finite(0) | :too_far(0)
       continue

@@ -1,57 +1,18 @@
 // Slices that repeat atoms of their frame.
 
 import random
-import /contacts { Progress, Settings, Tracker }
 import /src/samples { at, cube, staggered, whole_point }
-import /src/space { BoxSize, Point }
+import /src/space { BoxSize }
 import /src/topology { Role }
-import /src/touching { Cutoffs, Kind }
-
-const settings = Settings { cutoffs: Cutoffs { direct: 4.0, bridge: 3.5 }, grace_frames: 1 }
-
-// These are the ligand, residues P and Q, a water and an ignored atom.
-const atoms: List<Point> = [at(2, 1, 5), at(12, 19, 5), at(2, 19, 5), at(2, 0, 7), at(10, 10, 10)]
-const p = 1
-const q = 2
-
-type Shape = rectangular | skewed
-
-fn begin(edit tracker: Tracker, shape: Shape) -> Int {
-  match shape {
-    :rectangular => tracker.begin_frame(cube(20))
-    :skewed => tracker.begin_frame_with_edges(staggered)
-  }
-}
-
-// Starts a run, and begins frame 0.
-fn start(shape: Shape = :rectangular) -> Tracker {
-  var tracker =
-    Tracker.new([:ligand, :protein, :protein, :water, :ignored], [0, 1, 2, 3, 4], settings)
-  _ = begin(edit tracker, shape)
-  tracker
-}
-
-// Pushes atoms `first` to `last` of frame 0, and returns how many are then missing.
-fn push(edit tracker: Tracker, first: Int, last: Int, positions: [Point] = atoms) -> Int {
-  tracker.push_slice(0, first, positions[first..last + 1]).missing_atoms
-}
-
-fn with_atom(atom: Int, position: Point) -> List<Point> {
-  var positions = atoms
-  positions[atom] = position
-  positions
-}
-
-fn totals(tracker: Tracker) -> List<(Int, Kind, Int)> {
-  tracker.totals().map(total => (total.contact.protein, total.contact.kind, total.frames))
-}
-
-fn once_in_each_way(residue: Int) -> List<(Int, Kind, Int)> {
-  Kind.all.map(kind => (residue, kind, 1))
+import /src/touching { Kind }
+import ./helpers {
+  System, apart, atoms, begin, five_atoms, nothing_new, once_in_each_way, p, play, push, q,
+  rectangular, skewed, start, totals, with_atom,
 }
 
 test "slices may overlap at their ends" {
-  var tracker = start()
+  var tracker = start(five_atoms)
+  begin(edit tracker, rectangular)
   expect push(edit tracker, 0, 2) == 2
   expect push(edit tracker, 1, 3) == 1
   expect push(edit tracker, 3, 4) == 0
@@ -59,7 +20,8 @@ test "slices may overlap at their ends" {
 }
 
 test "a slice that's sent three times counts once" {
-  var tracker = start()
+  var tracker = start(five_atoms)
+  begin(edit tracker, rectangular)
   for _ in 0..3 { expect push(edit tracker, 0, 1) == 3 }
   expect tracker.finish() fails :frame_incomplete(3)
   expect push(edit tracker, 2, 4) == 0
@@ -67,7 +29,8 @@ test "a slice that's sent three times counts once" {
 }
 
 test "a slice fills the gaps between the atoms that have arrived" {
-  var tracker = start()
+  var tracker = start(five_atoms)
+  begin(edit tracker, rectangular)
   expect push(edit tracker, 1, 1) == 4
   expect push(edit tracker, 3, 3) == 3
   expect push(edit tracker, 0, 4) == 0
@@ -75,7 +38,8 @@ test "a slice fills the gaps between the atoms that have arrived" {
 }
 
 test "a slice that overlaps is still refused whole for any other reason" {
-  var tracker = start(each(Shape.all))
+  var tracker = start(five_atoms)
+  begin(edit tracker, each(rectangular, skewed))
   _ = push(edit tracker, 0, 2)
   bad = each(4, 2)
   expect push(edit tracker, 2, 4, with_atom(bad, at(F64.nan(), 10, 10))) fails :not_finite(bad)
@@ -84,7 +48,8 @@ test "a slice that overlaps is still refused whole for any other reason" {
 }
 
 test "slices may overlap in a skewed box" {
-  var tracker = start(:skewed)
+  var tracker = start(five_atoms)
+  begin(edit tracker, skewed)
   positions = with_atom(p, at(9_000_012, 18_000_019, 5))
   expect push(edit tracker, 0, 2, positions) == 2
   expect push(edit tracker, 1, 3, positions) == 1
@@ -93,7 +58,8 @@ test "slices may overlap in a skewed box" {
 }
 
 test "a frame that follows a discarded one starts with no atoms" {
-  var tracker = start()
+  var tracker = start(five_atoms)
+  begin(edit tracker, rectangular)
   _ = push(edit tracker, 0, 2, each(atoms, with_atom(q, at(9, 9, 9))))
   tracker.discard_frame()
   expect tracker.begin_frame(cube(20)) == 1
@@ -103,7 +69,8 @@ test "a frame that follows a discarded one starts with no atoms" {
 }
 
 test "two slices that put an atom in different places are never both accepted" {
-  var tracker = start(each(Shape.all))
+  var tracker = start(five_atoms)
+  begin(edit tracker, each(rectangular, skewed))
   atom = each(0..4)
   moved = with_atom(atom, atoms[atom] + each(at(10, 0, 0), at(0, 1e-12, 0), at(0, 0, -5)))
   (first, second) = each((atoms, moved), (moved, atoms))
@@ -113,7 +80,8 @@ test "two slices that put an atom in different places are never both accepted" {
 }
 
 test "the first atom in another place is named, unless there's another reason" {
-  var tracker = start(:skewed)
+  var tracker = start(five_atoms)
+  begin(edit tracker, skewed)
   _ = push(edit tracker, 0, 3)
   moved = at(7, 7, 7)
   expect tracker.push_slice(0, 1, [atoms[1], moved, moved]) fails :repeated_atom(2)
@@ -122,9 +90,9 @@ test "the first atom in another place is named, unless there's another reason" {
 }
 
 test "a repeat may be at another image, and an ignored one may be anywhere" {
-  (shape, edge, touched) =
-    each((Shape.rectangular, at(0, 20, 0), q), (Shape.skewed, staggered.b, p))
-  var tracker = start(shape)
+  (box, edge, touched) = each((rectangular, at(0, 20, 0), q), (skewed, staggered.b, p))
+  var tracker = start(five_atoms)
+  begin(edit tracker, box)
   _ = push(edit tracker, 1, 4)
   boxes = each(1.0, -1.0, 900_000.0)
   images = atoms[..4].map(point => point + edge * boxes)
@@ -132,26 +100,26 @@ test "a repeat may be at another image, and an ignored one may be anywhere" {
   expect totals(tracker) == once_in_each_way(touched)
 }
 
-const nothing_new = Progress { missing_atoms: 0, episodes: [] }
-
 test "a slice may come again after its frame's last atom, until the next frame is begun" {
-  var tracker = start()
+  var tracker = start(five_atoms)
+  begin(edit tracker, rectangular)
   _ = push(edit tracker, 0, 4)
-  apart = with_atom(0, at(2, 10, 15))
-  ended = tracker.push_slice(tracker.begin_frame(cube(20)), 0, apart).episodes
+  moved = with_atom(0, apart)
+  ended = play(edit tracker, rectangular, [moved])
   expect ended.map(episode => (episode.contact.protein, episode.contact.kind))
     == Kind.all.map(kind => (q, kind))
   expect ended.all(episode => episode.first_frame == 0 and episode.last_frame == 0)
   expect ended.all(episode => episode.cut_by_start and not episode.cut_by_end)
 
-  expect tracker.push_slice(1, 0, apart) == nothing_new
+  expect tracker.push_slice(1, 0, moved) == nothing_new
   expect tracker.frames_completed() == 2 and totals(tracker) == once_in_each_way(q)
   expect tracker.begin_frame(cube(20)) == 2
-  expect tracker.push_slice(1, 0, apart) fails :frame_not_open(1)
+  expect tracker.push_slice(1, 0, moved) fails :frame_not_open(1)
 }
 
 test "a late slice is checked in its own frame's box, like any other" {
-  var tracker = start(:skewed)
+  var tracker = start(five_atoms)
+  begin(edit tracker, skewed)
   _ = push(edit tracker, 0, 4)
   expect tracker.push_slice(0, 4, [at(0, 0, 3e7)]) fails :too_far(4)
   expect tracker.push_slice(0, 4, [at(0, 0, F64.nan())]) fails :not_finite(4)
@@ -165,7 +133,8 @@ test "a late slice is checked in its own frame's box, like any other" {
 }
 
 test "a late slice outlasts calls that change nothing, but not the end of the run" {
-  var tracker = start()
+  var tracker = start(five_atoms)
+  begin(edit tracker, rectangular)
   _ = push(edit tracker, 0, 4)
   tracker.discard_frame()
   expect tracker.begin_frame(BoxSize { ..cube(20), x: 0.0 }) fails :bad_box
@@ -175,7 +144,8 @@ test "a late slice outlasts calls that change nothing, but not the end of the ru
 }
 
 test "once the next frame has been begun and discarded, only an empty slice may be late" {
-  var tracker = start()
+  var tracker = start(five_atoms)
+  begin(edit tracker, rectangular)
   _ = push(edit tracker, 0, 4)
   _ = tracker.push_slice(tracker.begin_frame(cube(20)), 0, atoms[..each(0, 2)])
   tracker.discard_frame()
@@ -186,14 +156,14 @@ test "once the next frame has been begun and discarded, only an empty slice may 
 test "slices that overlap at random give the answers of whole frames" (seed: u32) {
   var rng = random.new(seed)
   roles = List.filled_by(12, group => Role.all[group % 4])
-  var whole = Tracker.new(roles, List.filled_by(24, atom => atom / 2), settings)
+  var whole = start(System { roles, atoms_per_group: 2 })
   var sliced = copy whole
 
   for _ in 0..6 {
-    shape = Shape.all[rng.below(2)]
+    box = [rectangular, skewed][rng.below(2)]
     positions = List.filled_by(24, _ => whole_point(edit rng, 5))
-    expected = whole.push_slice(begin(edit whole, shape), 0, positions).episodes
-    number = begin(edit sliced, shape)
+    expected = play(edit whole, box, [positions])
+    number = begin(edit sliced, box)
 
     var pushed = Set<Int>(), late_slices = 0
     while late_slices < 3 {
