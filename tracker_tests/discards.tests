@@ -1,10 +1,14 @@
 // Frames that are discarded, and the numbers of those that follow.
 
 import /src/episodes { Episode }
-import /src/samples { cube }
+import /src/samples { at, cube }
 import /src/space { BoxSize }
 import /src/touching { Contact, Kind }
-import ./helpers { System, apart, beside, nothing_new, pair, play, rectangular, residue, start }
+import ./helpers {
+  System, apart, atoms, begin, beside, direct, five_atoms, no_contact, nothing_new,
+  once_in_each_way, pair, play, push, q, rectangular, residue, spans, start, totals, trio, trio_box,
+  with_atom,
+}
 
 test "a discarded frame's slice is refused, and makes no contact in the next frame" {
   var tracker = start(pair)
@@ -85,4 +89,32 @@ test "discarded frames only change a run's numbers, however their slices are res
     first_frame: numbers[episode.first_frame],
     last_frame: numbers[episode.last_frame],
   })
+}
+
+test "a discarded frame leaves behind neither its atoms nor its box, and its number is skipped" {
+  var tracker = start(trio)
+  play(edit tracker, trio_box, [no_contact])
+  expect tracker.begin_frame(BoxSize { ..cube(10), x: 50.0 }) == 1
+  expect tracker.push_slice(1, 0, no_contact[..2]).missing_atoms == 1
+  tracker.discard_frame()
+  expect tracker.push_slice(1, 2, no_contact[2..]) fails :frame_not_open(1)
+
+  expect begin(edit tracker, trio_box) == 2
+  expect tracker.push_slice(2, 3, []).missing_atoms == 3
+  expect tracker.push_slice(2, 2, direct[2..]).missing_atoms == 2
+  expect tracker.push_slice(2, 0, direct[..2]).missing_atoms == 0
+  tracker.discard_frame()
+  expect tracker.frames_completed() == 2
+  expect spans(tracker.finish()) == [(:direct, 2, 2), (:either, 2, 2)]
+}
+
+test "a frame that follows a discarded one starts with no atoms" {
+  var tracker = start(five_atoms)
+  begin(edit tracker, rectangular)
+  _ = push(edit tracker, 0, 2, each(atoms, with_atom(q, at(9, 9, 9))))
+  tracker.discard_frame()
+  expect tracker.begin_frame(cube(20)) == 1
+  expect tracker.push_slice(1, 1, atoms[1..]).missing_atoms == 1
+  expect tracker.push_slice(1, 0, atoms[..2]).missing_atoms == 0
+  expect totals(tracker) == once_in_each_way(q)
 }

@@ -44,6 +44,9 @@ pub fn with_atom(atom: Int, position: Point) -> List<Point> {
   positions
 }
 
+// This has the first three of `atoms`.
+pub const two_residues = System { roles: [:ligand, :protein, :protein], grace_frames: 3 }
+
 // The three frames below are named for the contact that this system has in `trio_box`.
 pub const trio = System {
   roles: [:ligand, :protein, :water],

@@ -1,13 +1,15 @@
-// Atoms that are pushed at other images of their positions.
+// Atoms that are pushed at other images of their positions, and how far away those may be.
 
 import math
 import random
-import /contacts { Tracker }
-import /src/edges { BoxAngles, BoxEdges, BoxLengths }
-import /src/samples { along, at, cube, other_edges, whole_box, whole_point }
+import /src/samples { along, at, cube, staggered }
 import /src/space { BoxSize, Point }
+import /src/topology { Role }
 import /src/touching { Cutoffs }
-import ./helpers { System, once_directly, p, pair, start, totals }
+import ./helpers {
+  System, once_directly, p, pair, play, push, start, totals, trio, trio_box, two_residues,
+  with_atom,
+}
 
 // Pushes each copy of the residue, and then the ligand. Says whether they touch.
 fn touches(box: BoxSize, cutoff: F64, copies: [Point], ligand: Point) -> Bool {
@@ -83,130 +85,66 @@ test "exact images touch alike, and rounding only matters within 1e-15 of the cu
   }
 }
 
-const pyramid = BoxEdges { a: at(30, 0, 0), b: at(0, 30, 0), c: at(15, 15, 21) }
-const octahedron = BoxEdges { a: at(-30, 30, 30), b: at(30, -30, 30), c: at(30, 30, -30) }
+test "a ligand that has flown off touches only the residue that its image is next to" {
+  var tracker = start(System { ..trio, roles: [:ligand, :protein, :protein, :protein] })
 
-test "a skewed box accepts an exact image of an atom that's on a face, in either order" {
-  (box, copies, position) = each(
-    (pyramid, [at(0, 15, 0), at(0, 45, 0)], at(0, 18, 0)),
-    (octahedron, [at(43, 40, -13), at(-47, 70, 17)], at(43, 43, -13)),
-  )
-
-  first = each(0, 1)
-  var tracker = start(pair)
-  _ = tracker.begin_frame_with_edges(box)
-  expect tracker.push_slice(0, 0, [copies[first]]).missing_atoms == 1
-  expect tracker.push_slice(0, 0, [copies[1 - first]]).missing_atoms == 1
-  _ = tracker.push_slice(0, 1, [position])
-  expect tracker.frames_completed() == 1 and totals(tracker) == once_directly(p)
+  // 1e20 is a whole number of boxes from 0.
+  play(edit tracker, trio_box, [along(:x, [1.0e20, 0.5, 3.0, 5.0])])
+  expect tracker.totals().map(total => total.contact.protein) == [1, 1]
 }
 
-test "a copy that's only near an image is still in another place" {
-  (box, first, second) = each(
-    (BoxEdges { a: at(20, 0, 0), b: at(0, 20, 0), c: at(0, 0, 20) }, at(0.1, 1, 5), at(20.1, 1, 5)),
-    (pyramid, at(0, 15, 0), at(0, 45.000001, 0)),
-    (
-      BoxEdges { a: at(30, 0, 0), b: at(15, 30, 0), c: at(0, 0, 1e9) },
-      at(1, 2, 3),
-      at(1, 2, 3.000001),
-    ),
-  )
-
-  var tracker = start(pair)
-  _ = tracker.push_slice(tracker.begin_frame_with_edges(box), 0, [first])
-  expect tracker.push_slice(0, 0, [second]) fails :repeated_atom(0)
+// Draws a coordinate of any size up to 2^610, and returns it with its image in the box. The image
+// is worked out in whole numbers, so it's exact, and shares nothing with the library.
+fn coordinate_and_image(edit rng: random.Rng, side: Int) -> (F64, F64) {
+  start = rng.below(2001) - 1000
+  doublings = rng.below(rng.choice([1, 64, 600]) else panic("the list has items"))
+  var image = start.floor_mod(side)
+  for _ in 0..doublings { image = 2 * image % side }
+  (F64(start).ldexp(doublings), F64(image))
 }
 
-// Returns the point that's these numbers of edges away, unless that would have to be rounded.
-fn exact_image(box: BoxEdges, point: Point, boxes: Point) -> Point? {
-  BoxEdges { a, b, c } = box
-  weights = [1.0, boxes.x, boxes.y, boxes.z]
-  var image = List<F64>()
-  for terms in [[point.x, a.x, b.x, c.x], [point.y, a.y, b.y, c.y], [point.z, a.z, b.z, c.z]] {
-    sum = math.exact_dot(weights, terms)
-    if math.exact_dot([-1.0] + weights, [sum] + terms) != 0.0 { return none }
-    image.push(sum)
-  }
-
-  at(image[0], image[1], image[2])
-}
-
-// Pushes the copies in each order, both while the frame is open and once it's complete.
-fn check_both_accepted(begun: Tracker, a: Point, b: Point) {
-  for (first, second) in [(a, b), (b, a)] {
-    var tracker = copy begun
-    expect tracker.push_slice(0, 0, [first]).missing_atoms == 1
-    expect tracker.push_slice(0, 0, [second, first]).missing_atoms == 0
-    expect tracker.push_slice(0, 0, [second, second]).missing_atoms == 0
-  }
-}
-
-test "a skewed box accepts every exact image, and none that's off by more than its rounding" (
-  seed: u32,
-) {
-  var rng = random.new(seed), tried = 0
-  while tried < 10 {
-    // The edges may be tiny or vast beside each other, and have many digits.
-    BoxEdges { a, b, c } = other_edges(edit rng, whole_box(edit rng))
-    scales = List.filled_by(
-      3,
-      _ => [1.0, 1.0, 1.0, 1234.5625, 0.1, F64(2).powi(rng.below(80) - 45)][rng.below(6)],
-    )
-    box = BoxEdges { a: a * scales[0], b: b * scales[1], c: c * scales[2] }
-    if box.are_nearly_flat() or not box.lengths().are_in_range() or box.are_along_axes() {
-      continue
-    }
-
-    // Many of the points are on a face, an edge or a corner.
-    step = min(scales[0], min(scales[1], scales[2])) * [0.0, 1.0 / 1024.0, 1.0][rng.below(3)]
-    aside = whole_point(edit rng, 30) * step
-    point = exact_image(box, aside, whole_point(edit rng, 2) / 2.0) else continue
-    boxes = List.filled_by(2, _ => {
-      counts = List.filled_by(3, _ => {
-        limit = [0, 2, 900_000][rng.below(3)]
-        F64(rng.below(2 * limit + 1) - limit)
-      })
-
-      at(counts[0], counts[1], counts[2])
-    })
-
-    first = exact_image(box, point, boxes[0]) else continue
-    second = exact_image(box, point, boxes[1]) else continue
-    var tracker = start(pair)
-    _ = tracker.begin_frame_with_edges(box)
-    check_both_accepted(tracker, first, second)
-    tried += 1
-
-    // This is README.md's bound on rounding. A much larger slip could reach another image.
-    longest = max(box.a.length(), max(box.b.length(), box.c.length()))
-    shortest = min(box.a.length(), min(box.b.length(), box.c.length()))
-    rounding = min(1e-12 * longest, 1e-10 * point.length() + 1e-23 * longest)
-    moved = second + [at(1, 0, 0), at(0, 1, 0), at(0, 0, 1)][rng.below(3)] * (2.0 * rounding)
-    if rounding < (moved - second).length() < 1e-4 * shortest {
-      _ = tracker.push_slice(0, 0, [first])
-      expect tracker.push_slice(0, 0, [moved]) fails :repeated_atom(0)
-    }
-  }
-}
-
-test "a box that's given by angles accepts exact images along each edge that lies on an axis" (
-  seed: u32,
-) {
+test "atoms touch what their images in the box do, however far away they are" (seed: u32) {
   var rng = random.new(seed)
-  (a, b, c) = (F64(20 + rng.below(80)), F64(20 + rng.below(80)), F64(20 + rng.below(80)))
-  tilt = [60.0, 120.0, 30.0 + 120.0 * rng.float()][rng.below(3)]
-  (angles, edges) = each(
-    (BoxAngles { alpha: tilt, beta: 90.0, gamma: 90.0 }, [at(a, 0, 0), at(0, b, 0)]),
-    (BoxAngles { alpha: 90.0, beta: tilt, gamma: 90.0 }, [at(a, 0, 0), at(0, b, 0)]),
-    (BoxAngles { alpha: 90.0, beta: 90.0, gamma: tilt }, [at(a, 0, 0), at(0, 0, c)]),
-  )
+  unit = F64(2).powi(each(-500, -33, 0, 400))
+  sides = List.filled_by(3, _ => 2 + rng.below(7))
 
-  var tracker = start(pair)
-  _ = tracker.begin_frame_with_angles(BoxLengths { a, b, c }, angles)
-  point = whole_point(edit rng, 200) / 2.0
-  for edge in edges {
-    for boxes in [1.0, -2.0, 900_000.0] {
-      check_both_accepted(tracker, point, point + edge * boxes)
-    }
+  var far = List<Point>(), inside = List<Point>()
+  for _ in 0..24 {
+    x = coordinate_and_image(edit rng, sides[0])
+    y = coordinate_and_image(edit rng, sides[1])
+    z = coordinate_and_image(edit rng, sides[2])
+    far.push(Point { x: x.0 * unit, y: y.0 * unit, z: z.0 * unit })
+    inside.push(Point { x: x.1 * unit, y: y.1 * unit, z: z.1 * unit })
   }
+
+  size = BoxSize { x: F64(sides[0]) * unit, y: F64(sides[1]) * unit, z: F64(sides[2]) * unit }
+  cutoffs = Cutoffs { direct: 1.5 * unit, bridge: 2.0 * unit }
+  roles = List.filled_by(24, group => Role.all[group % 3])
+  found = [far, inside].map(positions => {
+    var tracker = start(System { roles, cutoffs })
+    play(edit tracker, :sides(size), [positions])
+    tracker.totals()
+  })
+
+  expect found[0] == found[1]
+}
+
+test "an atom may be up to a million skewed boxes away" {
+  var tracker = start(two_residues)
+  _ = tracker.begin_frame_with_edges(staggered)
+  expect push(edit tracker, 0, 2, with_atom(p, at(12, 19, 30_000_000))) fails :too_far(1)
+  expect push(edit tracker, 0, 2, with_atom(p, at(9_000_012, 18_000_019, 5))) == 0
+  expect totals(tracker) == once_directly(p)
+}
+
+test "the first distant atom is named, even an ignored one, unless there's another reason" {
+  var tracker = start(System { roles: [:ignored], atoms_per_group: 5 })
+  (near, far) = (at(1, 1, 1), at(0, 0, -3e7))
+  _ = tracker.push_slice(tracker.begin_frame_with_edges(staggered), 4, [near])
+  expect tracker.push_slice(0, 1, [near, far, far]) fails :too_far(2)
+  expect tracker.push_slice(0, 1, [far, at(F64.nan(), 0, 0)]) fails :not_finite(2)
+  expect tracker.push_slice(0, 3, [far, near]) fails :too_far(3)
+  expect tracker.push_slice(0, 3, [near, far]) fails :too_far(4)
+  expect tracker.push_slice(0, 5, [far]) fails :slice_out_of_range
+  expect tracker.push_slice(1, 0, [far]) fails :frame_not_open(1)
 }

@@ -1,16 +1,14 @@
-// Whole runs in boxes that are given by their edges, or by lengths and angles.
+// Boxes of each shape and form: the contacts across their faces, and which are refused.
 
 import /src/edges { BoxAngles, BoxEdges, BoxLengths }
 import /src/episodes { Episode }
-import /src/samples { at, staggered }
+import /src/samples { at, cube, staggered }
 import /src/space { BoxSize, Point }
 import /src/touching { Contact, Kind }
 import ./helpers {
-  GivenBox, System, atoms, begin, once_directly, p, pair, play, push, q, skewed, start, totals,
-  with_atom,
+  GivenBox, System, atoms, begin, direct, once_directly, p, pair, play, q, skewed, spans, start,
+  totals, trio, two_residues,
 }
-
-const two_residues = System { roles: [:ligand, :protein, :protein], grace_frames: 3 }
 
 fn lengths(a: F64, b: F64, c: F64) -> BoxLengths { BoxLengths { a, b, c } }
 fn angles(alpha: F64, beta: F64, gamma: F64) -> BoxAngles { BoxAngles { alpha, beta, gamma } }
@@ -122,6 +120,14 @@ test "a box is skewed if its edges are only just off the axes, or backward, or o
   expect tracker.push_slice(0, 0, [at(1e20, 1, 1)]) fails :too_far(0)
 }
 
+test "a rectangular box is refused if any side is bad" {
+  (box, bad) = (cube(10), each(0.0, -1.0, F64.nan(), F64.infinity()))
+  var tracker = start(trio)
+  for size in [BoxSize { ..box, x: bad }, BoxSize { ..box, y: bad }, BoxSize { ..box, z: bad }] {
+    expect tracker.begin_frame(size) fails :bad_box
+  }
+}
+
 test "a bad box is refused for its own reason, and begins no frame" {
   var tracker = start(two_residues)
   (a, b) = (at(20, 0, 0), at(0, 20, 0))
@@ -166,26 +172,6 @@ test "a box that's out of turn is refused for that, whether it's good or bad" {
   expect begin(edit tracker, box) fails :run_finished
 }
 
-test "an atom may be up to a million skewed boxes away" {
-  var tracker = start(two_residues)
-  _ = tracker.begin_frame_with_edges(staggered)
-  expect push(edit tracker, 0, 2, with_atom(p, at(12, 19, 30_000_000))) fails :too_far(1)
-  expect push(edit tracker, 0, 2, with_atom(p, at(9_000_012, 18_000_019, 5))) == 0
-  expect totals(tracker) == once_directly(p)
-}
-
-test "the first distant atom is named, even an ignored one, unless there's another reason" {
-  var tracker = start(System { roles: [:ignored], atoms_per_group: 5 })
-  (near, far) = (at(1, 1, 1), at(0, 0, -3e7))
-  _ = tracker.push_slice(tracker.begin_frame_with_edges(staggered), 4, [near])
-  expect tracker.push_slice(0, 1, [near, far, far]) fails :too_far(2)
-  expect tracker.push_slice(0, 1, [far, at(F64.nan(), 0, 0)]) fails :not_finite(2)
-  expect tracker.push_slice(0, 3, [far, near]) fails :too_far(3)
-  expect tracker.push_slice(0, 3, [near, far]) fails :too_far(4)
-  expect tracker.push_slice(0, 5, [far]) fails :slice_out_of_range
-  expect tracker.push_slice(1, 0, [far]) fails :frame_not_open(1)
-}
-
 test "any numbers are refused or measured, and atoms that coincide touch" (
   box: BoxEdges,
   sizes: BoxLengths,
@@ -202,4 +188,13 @@ test "any numbers are refused or measured, and atoms that coincide touch" (
 
     expect tracker.totals().size == 2
   }
+}
+
+test "each frame is measured in its own box" {
+  var tracker = start(trio)
+  for x in [10.0, 11.0] {
+    play(edit tracker, :sides(BoxSize { ..cube(10), x }), [direct])
+  }
+
+  expect spans(tracker.finish()) == [(:direct, 0, 0), (:either, 0, 0)]
 }
