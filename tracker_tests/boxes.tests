@@ -1,5 +1,6 @@
 // Boxes of each shape and form: the contacts across their faces, and which are refused.
 
+import /contacts { describe }
 import /src/edges { BoxAngles, BoxEdges, BoxLengths }
 import /src/episodes { Episode }
 import /src/samples { at, cube, staggered }
@@ -160,6 +161,20 @@ test "a bad box is refused for its own reason, and begins no frame" {
   }
 
   expect tracker.begin_frame_with_edges(BoxEdges { a, b, c: at(20, 0, 0.04) }) == 0
+}
+
+test "a box that's bad in two ways is refused for its lengths" {
+  var tracker = start(pair)
+  expect tracker.begin_frame_with_angles(lengths(0, 20, 20), angles(30, 30, 90)) fails :bad_edge
+  flat = BoxEdges { a: at(20, 0, 0), b: at(0, 20, 0), c: at(1e16, 0, 0) }
+  expect tracker.begin_frame_with_edges(flat) fails :bad_edge
+  expect tracker.begin_frame_with_angles(lengths(0, 20, 20), angles(90, 90, 90)) fails :bad_box
+  expect describe(:bad_box)
+    == "a box's sides have to be positive, with squares that a double can hold"
+
+  expect tracker.begin_frame(cube(20)) == 0
+  expect tracker.begin_frame(cube(20)) fails :frame_incomplete(2)
+  expect describe(:frame_incomplete(2)) == "the open frame still lacks 2 atoms"
 }
 
 test "a box that's out of turn is refused for that, whether it's good or bad" {

@@ -4,8 +4,8 @@ import /src/samples { at, cube, staggered }
 import /src/space { BoxSize }
 import /src/touching { Kind }
 import ./helpers {
-  apart, atoms, begin, direct, five_atoms, nothing_new, once_in_each_way, p, play, push, q,
-  rectangular, skewed, start, totals, trio, trio_box, with_atom,
+  apart, atoms, begin, beside, direct, five_atoms, nothing_new, once_in_each_way, p, pair, play,
+  push, q, rectangular, residue, skewed, start, totals, trio, trio_box, with_atom,
 }
 
 test "a slice has to be for the open frame, or the one that was just completed" {
@@ -88,4 +88,21 @@ test "once the next frame has been begun and discarded, only an empty slice may 
   tracker.discard_frame()
   expect push(edit tracker, 0, 4) fails :frame_not_open(0)
   expect tracker.push_slice(0, 0, []) == nothing_new
+}
+
+test "an empty slice may still be late after two discards, but not for a discarded frame" {
+  var tracker = start(pair)
+  play(edit tracker, rectangular, [[beside, residue]])
+  for _ in 0..2 {
+    begin(edit tracker, rectangular)
+    tracker.discard_frame()
+  }
+
+  expect tracker.push_slice(0, 2, []) == nothing_new
+  expect tracker.push_slice(0, 3, []) fails :slice_out_of_range
+  expect tracker.push_slice(0, 0, [beside]) fails :frame_not_open(0)
+  expect tracker.push_slice(1, 0, []) fails :frame_not_open(1)
+  expect tracker.push_slice(2, 0, []) fails :frame_not_open(2)
+  expect begin(edit tracker, rectangular) == 3
+  expect tracker.push_slice(0, 2, []) fails :frame_not_open(0)
 }

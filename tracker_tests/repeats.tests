@@ -8,8 +8,8 @@ import /src/samples { at, other_edges, staggered, whole_box, whole_point }
 import /src/space { Point }
 import /src/topology { Role }
 import ./helpers {
-  System, atoms, begin, five_atoms, once_directly, once_in_each_way, p, pair, play, push, q,
-  rectangular, skewed, start, totals, with_atom,
+  System, atoms, begin, beside, five_atoms, once_directly, once_in_each_way, p, pair, play, push, q,
+  rectangular, residue, skewed, spans, start, totals, with_atom,
 }
 
 test "slices may overlap at their ends" {
@@ -139,6 +139,20 @@ test "a skewed box accepts an exact image of an atom that's on a face, in either
   expect tracker.push_slice(0, 0, [copies[1 - first]]).missing_atoms == 1
   _ = tracker.push_slice(0, 1, [position])
   expect tracker.frames_completed() == 1 and totals(tracker) == once_directly(p)
+}
+
+test "a repeat is compared with its own frame's first copy, and not an earlier frame's" {
+  var tracker = start(pair)
+  play(edit tracker, :edges(pyramid), [[at(0, 15, 0), at(0, 18, 0)]])
+  play(edit tracker, rectangular, [[beside, residue]])
+  expect begin(edit tracker, :edges(pyramid)) == 2
+  expect tracker.push_slice(2, 0, [at(15, 0, 0)]).missing_atoms == 1
+  expect tracker.push_slice(2, 0, [at(0, 45, 0)]) fails :repeated_atom(0)
+  expect tracker.push_slice(2, 0, [at(45, 0, 0)]).missing_atoms == 1
+
+  ended = tracker.push_slice(2, 1, [at(0, 18, 0)]).episodes
+  expect spans(ended) == [(:direct, 0, 1), (:either, 0, 1)]
+  expect ended.all(it => it.contact_frames == 2 and it.cut_by_start and not it.cut_by_end)
 }
 
 test "a copy that's only near an image is still in another place" {

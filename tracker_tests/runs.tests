@@ -1,7 +1,10 @@
 // How a run starts and finishes, and the episodes that it reports.
 
+import /contacts { Settings, Tracker, describe }
 import /src/touching { Cutoffs }
-import ./helpers { System, begin, bridged, direct, no_contact, play, spans, start, trio, trio_box }
+import ./helpers {
+  System, begin, bridged, direct, no_contact, pair, play, spans, start, trio, trio_box,
+}
 
 test "a contact that a water takes over is one episode of the kind `either`" {
   var tracker = start(trio)
@@ -30,4 +33,20 @@ test "bad settings are refused" {
   }
 
   expect start(System { roles: [], grace_frames: -1 }) fails :negative_grace
+}
+
+test "several bad settings are refused for the cutoffs, then the grace period, then the groups" {
+  (direct_cutoff, grace_frames, reason) = each(
+    (0.0, -1, "a cutoff has to be positive, with a square that a double can hold"),
+    (4.0, -1, "the grace period can't be negative"),
+    (4.0, 1, "atom 1 is in a group that has no role"),
+  )
+
+  settings = Settings { cutoffs: Cutoffs { direct: direct_cutoff, bridge: 3.5 }, grace_frames }
+  _ = Tracker.new(pair.roles, [0, 2], settings) catch refusal {
+    expect describe(refusal) == reason
+    return
+  }
+
+  panic("the settings were accepted")
 }

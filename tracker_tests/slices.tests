@@ -5,7 +5,10 @@ import /contacts { Progress }
 import /src/episodes { Episode }
 import /src/samples { along }
 import /src/topology { Role }
-import ./helpers { System, begin, bridged, direct, no_contact, play, spans, start, trio, trio_box }
+import ./helpers {
+  System, begin, bridged, direct, no_contact, nothing_new, pair, play, rectangular, spans, start,
+  trio, trio_box,
+}
 
 test "a frame with atoms missing isn't counted, and has to be completed or discarded" {
   var tracker = start(trio)
@@ -18,6 +21,18 @@ test "a frame with atoms missing isn't counted, and has to be completed or disca
   tracker.discard_frame()
   expect play(edit tracker, trio_box, [bridged]) == []
   expect spans(tracker.finish()) == [(:bridged, 1, 1), (:either, 1, 1)]
+}
+
+test "a system with no atoms needs an empty slice to complete a frame" {
+  var tracker = start(System { ..pair, atoms_per_group: 0 })
+  expect begin(edit tracker, rectangular) == 0
+  expect tracker.finish() fails :frame_incomplete(0)
+  expect tracker.push_slice(0, 1, []) fails :slice_out_of_range
+  for _ in 0..2 {
+    expect tracker.push_slice(0, 0, []) == nothing_new and tracker.frames_completed() == 1
+  }
+
+  expect tracker.totals() == [] and tracker.finish() == []
 }
 
 test "neither slicing nor refused slices change the answer" (seed: u32) {

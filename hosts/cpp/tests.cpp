@@ -316,6 +316,15 @@ void test_bad_counts_are_refused() {
   CHECK(push(0, 0, -1) == "the run has finished");
 }
 
+void test_an_assigned_tracker_goes_by_its_new_atoms() {
+  Tracker tracker({contacts_Role_ligand, contacts_Role_protein}, {0, 1}, {{4, 3.5}, 1});
+  tracker = five_atoms();
+  const Point atoms[6] = {};
+  CHECK(tracker.begin_frame({20, 20, 20}) == 0);
+  CHECK(refusal([&] { return tracker.push_slice(0, 0, atoms, 6); }) == out_of_range);
+  CHECK(tracker.push_slice(0, 0, atoms, 5).missing_atoms == 0 && tracker.frames_completed() == 1);
+}
+
 // Tries each slice of the frame that reaches beyond the five atoms, wherever its buffer lies.
 void check_slices_beyond_the_atoms(Tracker& tracker, int64_t frame, const std::string& reason,
                                    const std::string& reason_if_empty) {
@@ -399,4 +408,5 @@ int main() {
   test_no_slice_beyond_the_atoms_is_accepted_or_aborts();
   test_bad_counts_are_refused();
   test_a_tracker_survives_refusals_and_a_move();
+  test_an_assigned_tracker_goes_by_its_new_atoms();
 }
