@@ -1,12 +1,15 @@
 // The grid for a skewed box. A brick's faces join with a shift, so its cells don't wrap around.
 // Instead, an atom is listed around each of its images that comes near the other atoms.
 
-part of grid
+import ./brick { Brick, steps }
+import ./cells { Cell, Layer, block, last_layer }
+import ./space { Point }
+import ./square_lemmas { each_square_is_bounded, root_is_bounded }
 
 // Nothing here depends on the brick's size, so a vast edge costs nothing.
-type BrickGrid { brick: Brick, x: OpenAxis, y: OpenAxis, z: OpenAxis }
+pub type BrickGrid { brick: Brick, x: OpenAxis, y: OpenAxis, z: OpenAxis }
 
-fn BrickGrid.new(brick: Brick, cutoff: F64, extent: Point) -> BrickGrid {
+pub fn BrickGrid.new(brick: Brick, cutoff: F64, extent: Point) -> BrickGrid {
   BrickGrid {
     brick,
     x: OpenAxis.new(cutoff, extent.x),
@@ -15,12 +18,12 @@ fn BrickGrid.new(brick: Brick, cutoff: F64, extent: Point) -> BrickGrid {
   }
 }
 
-fn BrickGrid.cell_of(self, point: Point) -> Cell {
+pub fn BrickGrid.cell_of(self, point: Point) -> Cell {
   (@x.layer_of(point.x), @y.layer_of(point.y), @z.layer_of(point.z))
 }
 
 // The cell is within reach of one of the point's images.
-spec fn BrickGrid.is_around(self, point: Point, cell: Cell) -> Bool {
+pub spec fn BrickGrid.is_around(self, point: Point, cell: Cell) -> Bool {
   any k in steps { @is_around_layer(point, k, cell) }
 }
 
@@ -35,7 +38,7 @@ spec fn BrickGrid.is_around_row(self, point: Point, j: F64, k: F64, cell: Cell) 
 }
 
 // Returns the cells in which an atom could be close to an image of the point, once each.
-fn BrickGrid.cells_around(self, point: Point) -> List<Cell> {
+pub fn BrickGrid.cells_around(self, point: Point) -> List<Cell> {
   claim every cell: Cell { result.has(cell) == @is_around(point, cell) }
 
   var cells = List<Cell>()
@@ -141,8 +144,8 @@ fn OpenAxis.layers_around(self, coordinate: F64) -> List<Layer> {
 }
 
 // Rounding never hides an atom that passes the distance check.
-proof fn close_images_reach(brick: Brick, cutoff: F64, extent: Point, a: Point, b: Point) {
-  require is_bounded(b, extent), brick.is_within(a, b, cutoff)
+pub proof fn close_images_reach(brick: Brick, cutoff: F64, extent: Point, a: Point, b: Point) {
+  require b.is_bounded(extent), brick.is_within(a, b, cutoff)
 
   spec grid = BrickGrid.new(brick, cutoff, extent)
   claim grid.is_around(a, grid.cell_of(b))
@@ -163,7 +166,7 @@ proof fn close_images_reach(brick: Brick, cutoff: F64, extent: Point, a: Point, 
 }
 
 proof fn close_points_reach(cutoff: F64, extent: Point, a: Point, b: Point) {
-  require is_bounded(b, extent), (a - b).dot(a - b) <= cutoff * cutoff
+  require b.is_bounded(extent), (a - b).dot(a - b) <= cutoff * cutoff
   claim is_reached(cutoff, extent.x, a.x, b.x)
     and is_reached(cutoff, extent.y, a.y, b.y)
     and is_reached(cutoff, extent.z, a.z, b.z)

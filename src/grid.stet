@@ -1,10 +1,10 @@
 // Finds the pairs of atoms that are close together, without measuring every pair.
 
-part brick_grid, rounding
-
-import ./brick { Brick, steps }
+import ./box_grid { BoxGrid, close_cells_touch }
+import ./brick_grid { BrickGrid, close_images_reach }
+import ./cells { Cell }
 import ./periodic { PeriodicBox }
-import ./space { BoxSize, Point }
+import ./space { Point }
 
 // The direct distance check of two atoms, which are indexes into `positions`.
 pub spec fn are_close(box: PeriodicBox, positions: [Point], a: Int, b: Int, cutoff: F64) -> Bool {
@@ -95,14 +95,10 @@ pub spec fn is_link(
     and are_close(box, positions, a, b, cutoff)
 }
 
-spec fn is_bounded(point: Point, limit: Point) -> Bool {
-  not (point.x.abs() > limit.x or point.y.abs() > limit.y or point.z.abs() > limit.z)
-}
-
 // The largest magnitude of these atoms' coordinates, along each axis.
 fn extent(positions: [Point], atoms: [Size]) -> Point {
   proved require every atom in atoms { atom < positions.size }
-  claim every atom in atoms { is_bounded(positions[atom], result) }
+  claim every atom in atoms { positions[atom].is_bounded(result) }
   claim result.x >= 0.0 and result.y >= 0.0 and result.z >= 0.0
 
   var largest = Point { x: 0.0, y: 0.0, z: 0.0 }
@@ -154,7 +150,7 @@ fn Grid.cells_around(self, point: Point) -> List<Cell> {
 }
 
 proof fn close_points_are_around(box: PeriodicBox, cutoff: F64, extent: Point, a: Point, b: Point) {
-  require is_bounded(a, extent), is_bounded(b, extent), box.is_within(a, b, cutoff)
+  require a.is_bounded(extent), b.is_bounded(extent), box.is_within(a, b, cutoff)
 
   spec grid = Grid.new(box, cutoff, extent)
   claim grid.is_around(a, grid.cell_of(b))
@@ -163,29 +159,6 @@ proof fn close_points_are_around(box: PeriodicBox, cutoff: F64, extent: Point, a
     :rectangular(size) => close_cells_touch(size, cutoff, extent, a, b)
     :skewed(skewed) => close_images_reach(skewed.brick, cutoff, extent, a, b)
   }
-}
-
-// The grid for a rectangular box. Its cells wrap around, as the box does.
-type BoxGrid { x: Axis, y: Axis, z: Axis }
-
-// Each axis goes by its own extent, so that an atom far along a vast side thickens no other's
-// layers.
-fn BoxGrid.new(box: BoxSize, cutoff: F64, extent: Point) -> BoxGrid {
-  BoxGrid {
-    x: Axis.new(box.x, cutoff, extent.x),
-    y: Axis.new(box.y, cutoff, extent.y),
-    z: Axis.new(box.z, cutoff, extent.z),
-  }
-}
-
-fn BoxGrid.cell_of(self, point: Point) -> Cell {
-  (@x.layer_of(point.x), @y.layer_of(point.y), @z.layer_of(point.z))
-}
-
-// The cell is the point's own, or touches it.
-spec fn BoxGrid.is_around(self, point: Point, cell: Cell) -> Bool {
-  opaque
-  is_in_block(cell, @x.layers_around(point.x), @y.layers_around(point.y), @z.layers_around(point.z))
 }
 
 spec fn is_listed(cells: Map<Cell, List<Size>>, cell: Cell, atom: Size) -> Bool {
@@ -218,97 +191,4 @@ fn list_in_cells(edit cells: Map<Cell, List<Size>>, atom: Size, chosen: [Cell]) 
   }
 
   for cell in chosen { cells.get_or_insert(cell, []).push(atom) }
-}
-
-// Returns the point's cell and those that touch it, once each.
-fn BoxGrid.cells_around(self, point: Point) -> List<Cell> {
-  claim every cell: Cell { result.has(cell) == @is_around(point, cell) }
-
-  block(@x.layers_around(point.x), @y.layers_around(point.y), @z.layers_around(point.z))
-}
-
-fn block(xs: [Layer], ys: [Layer], zs: [Layer]) -> List<Cell> {
-  claim every cell: Cell { result.has(cell) == is_in_block(cell, xs, ys, zs) }
-
-  var cells = List<Cell>()
-  cells.reserve(3 * 3 * 3)
-  for xs_done, x in xs {
-    // The block is filled a slab at a time, and each slab a row at a time.
-    invariant every cell: Cell { cells.has(cell) == is_in_block(cell, xs[..xs_done], ys, zs) }
-
-    spec before = cells
-    for ys_done, y in ys {
-      invariant every cell: Cell {
-        cells.has(cell) == (before.has(cell) or is_in_block(cell, [x], ys[..ys_done], zs))
-      }
-
-      spec before_row = cells
-      for zs_done, z in zs {
-        invariant every cell: Cell {
-          cells.has(cell) == (before_row.has(cell) or is_in_block(cell, [x], [y], zs[..zs_done]))
-        }
-
-        cells.push((x, y, z))
-      }
-    }
-  }
-
-  cells
-}
-
-spec fn is_in_block(cell: Cell, xs: [Layer], ys: [Layer], zs: [Layer]) -> Bool {
-  any x in xs {
-    any y in ys {
-      any z in zs { cell == (x, y, z) }
-    }
-  }
-}
-
-// The margin in `Axis.new` keeps a side to fewer layers than this, so this never thickens them.
-const max_layers = 1 << 44
-
-// A brick's layers are numbered both ways from its middle.
-const last_layer = 1 << 60
-
-type Layer = Int where -last_layer <= it <= last_layer
-type LayerCount = Int where 1 <= it <= max_layers
-type Cell = (Layer, Layer, Layer)
-
-// One side of the box, cut into equal layers of cells.
-type Axis { inverse_side: F64, layers: LayerCount }
-
-fn Axis.new(side: F64, cutoff: F64, extent: F64) -> Axis {
-  // One layer is slow, but can't lose a pair.
-  if not is_in_range(side, cutoff, extent) { return Axis { inverse_side: 1.0 / side, layers: 1 } }
-
-  // Layers are thicker than the cutoff by more than all the rounding in `layer_of` and in the
-  // distance check. Otherwise two atoms that pass the check could land two layers apart.
-  margin = 1e-13 * (extent + side)
-  Axis {
-    inverse_side: 1.0 / side,
-    layers: (side / (cutoff + margin)).to_int_clamped(1, max_layers),
-  }
-}
-
-// The proof about rounding covers these sizes, which allow any unit from meters to femtometers.
-fn is_in_range(side: F64, cutoff: F64, extent: F64) -> Bool {
-  1e-15 <= cutoff <= side <= 1e15 and extent <= 1e15
-}
-
-fn Axis.layer_of(self, coordinate: F64) -> Layer { layer_at(coordinate * @inverse_side, @layers) }
-
-fn layer_at(turns: F64, layers: LayerCount) -> Layer {
-  // Just below a face the fraction can round up to 1, which still belongs to the last layer.
-  ((turns - turns.floor()) * F64(layers)).to_int_clamped(0, layers - 1)
-}
-
-// With fewer than three layers, the one before is also the one after, and is only listed once.
-fn Axis.layers_around(self, coordinate: F64) -> List<Layer> {
-  claim every layer: Layer {
-    result.has(layer)
-      == (0 <= layer < @layers and layers_touch(@layer_of(coordinate), layer, @layers))
-  }
-
-  before = @layer_of(coordinate) - 1
-  List.filled_by(min(3, @layers), step => Layer((before + step).floor_mod(@layers)))
 }

@@ -16,6 +16,11 @@ pub fn Point.has_same_bits(self, other: Point) -> Bool {
 
 pub fn Point.abs(self) -> Point { Point { x: @x.abs(), y: @y.abs(), z: @z.abs() } }
 
+// No coordinate is further from 0 than the limit's.
+pub spec fn Point.is_bounded(self, limit: Point) -> Bool {
+  not (@x.abs() > limit.x or @y.abs() > limit.y or @z.abs() > limit.z)
+}
+
 pub fn Point.dot(self, other: Point) -> F64 { @x * other.x + @y * other.y + @z * other.z }
 
 pub fn Point.cross(self, other: Point) -> Point {

@@ -1,17 +1,13 @@
-// Proves that rounding never puts two atoms that pass the distance check two layers apart.
+// Proves that in a rectangular box's grid, rounding never puts two atoms that pass the distance
+// check two layers apart.
 //
 // Most steps measure in turns, which are lengths times `inverse_side`. `scale` is the extent plus
 // the side, in turns, and every rounding error is a small multiple of it.
 
-part of grid
+part of box_grid
 
-// The layers are the same, are next to each other, or meet at the box's faces.
-spec fn layers_touch(a: Int, b: Int, layers: Int) -> Bool {
-  -1 <= a - b <= 1 or a - b == layers - 1 or b - a == layers - 1
-}
-
-proof fn close_cells_touch(box: BoxSize, cutoff: F64, extent: Point, a: Point, b: Point) {
-  require is_bounded(a, extent), is_bounded(b, extent), box.is_within(a, b, cutoff)
+pub proof fn close_cells_touch(box: BoxSize, cutoff: F64, extent: Point, a: Point, b: Point) {
+  require a.is_bounded(extent), b.is_bounded(extent), box.is_within(a, b, cutoff)
 
   spec grid = BoxGrid.new(box, cutoff, extent)
   claim grid.is_around(a, grid.cell_of(b))
@@ -25,11 +21,6 @@ proof fn close_cells_touch(box: BoxSize, cutoff: F64, extent: Point, a: Point, b
   close_layers_touch(box.x, cutoff, extent.x, a.x, b.x)
   close_layers_touch(box.y, cutoff, extent.y, a.y, b.y)
   close_layers_touch(box.z, cutoff, extent.z, a.z, b.z)
-}
-
-proof fn each_square_is_bounded(x: F64, y: F64, z: F64, limit: F64) {
-  require x * x + y * y + z * z <= limit
-  claim x * x <= limit and y * y <= limit and z * z <= limit
 }
 
 proof fn close_layers_touch(side: F64, cutoff: F64, extent: F64, a: F64, b: F64) {
@@ -51,15 +42,6 @@ proof fn close_layers_touch(side: F64, cutoff: F64, extent: F64, a: F64, b: F64)
     round_is_whole((a - b) / side)
     turns_to_layers(a * inverse, b * inverse, boxes, cutoff * inverse, scale, axis.layers)
   }
-}
-
-proof fn root_is_bounded(x: F64, cutoff: F64) {
-  require 1e-15 <= cutoff <= 1e15, x * x <= cutoff * cutoff
-
-  spec more = cutoff * 1.000000000000001
-  claim x.abs() <= more
-
-  prove more * more > cutoff * cutoff
 }
 
 // A layer is thicker than the cutoff, by at least half the margin.
