@@ -1,7 +1,7 @@
 // Compares the search with a direct check of every pair, for the tests of each kind of grid.
 
-import ./grid { close_groups }
 import ./periodic { PeriodicBox }
+import ./search { close_groups }
 import ./space { BoxSize, Point }
 
 // Compares the grid with a direct check of every pair, with the first `few_count` atoms as the few.

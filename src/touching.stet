@@ -1,7 +1,7 @@
 // Works out which groups are in contact in one frame.
 
-import ./grid
 import ./periodic { PeriodicBox }
+import ./search
 import ./space { Point }
 import ./topology { Role, Topology }
 
@@ -56,7 +56,7 @@ pub spec fn Snapshot.touch(self, first: Int, second: Int, cutoff: F64) -> Bool {
     any b: Size {
       @group_of.get(a) == first
         and @group_of.get(b) == second
-        and grid.are_close(@box, @positions, a, b, cutoff)
+        and search.are_close(@box, @positions, a, b, cutoff)
     }
   }
 }
@@ -83,16 +83,17 @@ pub fn find_contacts(
 
   Topology { group_of, ligand_atoms, protein_atoms, water_atoms, is_ignored: _, roles: _ } =
     topology
-  direct = grid.close_groups(box, positions, group_of, ligand_atoms, protein_atoms, cutoffs.direct)
+  direct =
+    search.close_groups(box, positions, group_of, ligand_atoms, protein_atoms, cutoffs.direct)
   prove frame.has_pairs(direct, :ligand, :protein, cutoffs.direct)
 
-  inner = grid.close_groups(box, positions, group_of, ligand_atoms, water_atoms, cutoffs.bridge)
+  inner = search.close_groups(box, positions, group_of, ligand_atoms, water_atoms, cutoffs.bridge)
   prove frame.has_pairs(inner, :ligand, :water, cutoffs.bridge)
 
   // Only the few waters that touch a ligand can be bridges, so only they're tried on the protein.
   ligands_by_water = by_water(inner)
   shell_atoms = atoms_of_waters(topology, ligands_by_water)
-  outer = grid.close_groups(box, positions, group_of, shell_atoms, protein_atoms, cutoffs.bridge)
+  outer = search.close_groups(box, positions, group_of, shell_atoms, protein_atoms, cutoffs.bridge)
   prove every water: Int {
     every protein: Int {
       outer.has((water, protein))

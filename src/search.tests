@@ -12,7 +12,7 @@ test "there are no pairs if either side is empty" {
 // Says whether the grid would measure a pair, which is what takes the time.
 fn is_measured(box: PeriodicBox, a: Point, b: Point, cutoff: F64) -> Bool {
   grid = Grid.new(box, cutoff, extent([a, b], [0, 1]))
-  grid.atoms_around_cells([a], [0]).has(grid.cell_of(b))
+  atoms_around_cells(grid, [a], [0]).has(grid.cell_of(b))
 }
 
 test "a molecule alone in a vast box doesn't have every pair measured" {
@@ -65,6 +65,6 @@ test "a stray atom never gets atoms five cutoffs apart measured, wherever it is"
 
     positions = points.map(point => size.bring_near(point))
     grid = Grid.new(:rectangular(size), cutoff, extent(positions, [0, 1, 2]))
-    expect not grid.atoms_around_cells(positions, [0]).has(grid.cell_of(positions[1]))
+    expect not atoms_around_cells(grid, positions, [0]).has(grid.cell_of(positions[1]))
   }
 }
