@@ -43,6 +43,9 @@ type LayerCount = Int where 1 <= it <= max_layers
 // One side of the box, cut into equal layers of cells.
 type Axis { inverse_side: F64, layers: LayerCount }
 
+// A frame keeps its atoms within half a side of 0, so in a real run `extent` is never more than
+// that. But this is only tested, and the proof that the grid loses no pair mustn't rest on it. So
+// the allowance for a larger extent is needed: it's what lets that proof cover any points at all.
 fn Axis.new(side: F64, cutoff: F64, extent: F64) -> Axis {
   // One layer is slow, but can't lose a pair.
   if not is_in_range(side, cutoff, extent) { return Axis { inverse_side: 1.0 / side, layers: 1 } }

@@ -1,3 +1,6 @@
+// Many of these points are far outside the box, where a frame's never are. That's on purpose, since
+// the grid is meant to match the direct check for any points. See `Axis.new`.
+
 import random
 import ./direct_check { around_borders, check_pairs }
 import ./samples { Direction, along, at, cube }

@@ -71,7 +71,9 @@ fn centered(coordinate: F64, side: F64) -> F64 {
   if rest < -side / 2.0 { rest + side } else { rest }
 }
 
-// The direct distance check, between `a` and the nearest image of `b`. Bring both near first.
+// The direct distance check, between `a` and the nearest image of `b`. It takes any points, but its
+// rounding grows with their distance from the origin. README.md's bound of 1e-15 of the cutoff is
+// for the results of `bring_near`, which are all that a frame gives it.
 pub fn BoxSize.is_within(self, a: Point, b: Point, cutoff: F64) -> Bool {
   x = nearest_offset(a.x, b.x, @x)
   y = nearest_offset(a.y, b.y, @y)
