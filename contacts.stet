@@ -42,10 +42,10 @@ pub type Tracker {
   // The numbers of the frames that were discarded. Only the claims see this.
   discarded: ProofOnly<List<Int>> = proof_only([]),
 }
-  claim @frame.positions.size == @topology.group_of.size
+  claim @frame.measured.size == @topology.group_of.size
   claim @cutoffs.are_valid()
   claim if @phase is :filling(box) { box.is_valid() }
-  claim if @phase is :filling(_) { @frame.missing > 0 or @frame.positions.is_empty() }
+  claim if @phase is :filling(_) { @frame.missing > 0 or @frame.measured.is_empty() }
   claim if @phase is :between_frames(some(_)) { @frame.missing == 0 and @ledger.frames > 0 }
   claim @frames_discarded == @discarded.size
   claim every number in @ledger.numbers { 0 <= number < @ledger.frames + @frames_discarded }
@@ -96,7 +96,7 @@ export fn Tracker.new(roles: [Role], group_of_atom: [Int], settings: Settings) -
 // Opens the next frame in a rectangular box of its own, and returns its number. The first is 0.
 export fn Tracker.begin_frame(edit self, box: BoxSize) -> Int fails Problem {
   claim succeeds == (old @phase is :between_frames(_) and box.is_valid())
-  claim if fails { identical(self, old self) } else { @frame.missing == @frame.positions.size }
+  claim if fails { identical(self, old self) } else { @frame.missing == @frame.measured.size }
   claim if succeeds {
     result == @ledger.history.size + @discarded.size
       and identical(@phase, Phase.filling(:rectangular(box)))
@@ -117,7 +117,7 @@ export fn Tracker.begin_frame_with_edges(edit self, box: BoxEdges) -> Int fails 
   }
 
   claim succeeds == (old @phase is :between_frames(_) and is_valid)
-  claim if fails { identical(self, old self) } else { @frame.missing == @frame.positions.size }
+  claim if fails { identical(self, old self) } else { @frame.missing == @frame.measured.size }
   claim if succeeds {
     result == @ledger.history.size + @discarded.size
       and identical(
@@ -145,7 +145,7 @@ export fn Tracker.begin_frame_with_angles(edit self, lengths: BoxLengths, angles
   }
 
   claim succeeds == (old @phase is :between_frames(_) and is_valid)
-  claim if fails { identical(self, old self) } else { @frame.missing == @frame.positions.size }
+  claim if fails { identical(self, old self) } else { @frame.missing == @frame.measured.size }
   claim if succeeds {
     result == @ledger.history.size + @discarded.size
       and identical(
@@ -194,30 +194,9 @@ export fn Tracker.push_slice(
   claim if fails or is_just_completed { identical(self, old self) }
   claim if succeeds and is_just_completed { result == Progress { missing_atoms: 0, episodes: [] } }
 
-  // The slice's new atoms arrive at images of these positions, and the others are left alone.
+  // The slice's new atoms arrive at these positions, and the others are left alone.
   claim if succeeds and old @phase is :filling(given) {
-    every atom, position in @frame.positions {
-      if first_atom <= atom < stop and not (old @frame.has_arrived)[atom] {
-        identical(
-          position,
-          given.kept_image(positions[atom - first_atom], @topology.is_ignored[atom]),
-        ) and @frame.has_arrived[atom]
-      } else {
-        identical(position, (old @frame.positions)[atom])
-          and @frame.has_arrived[atom] == (old @frame.has_arrived)[atom]
-      }
-    }
-  }
-
-  // In a skewed box, a repeat is compared with the very position that came first.
-  claim if succeeds and old @phase is :filling(:skewed(_)) {
-    every atom, position in @frame.as_pushed {
-      if (old @frame.has_arrived)[atom] {
-        identical(position, (old @frame.as_pushed)[atom])
-      } else if @frame.has_arrived[atom] and not @topology.is_ignored[atom] {
-        identical(position, positions[atom - first_atom])
-      }
-    }
+    @frame.has_gained(old @frame, given, @topology.is_ignored, first_atom, positions)
   }
 
   // No position that could make a contact is accepted and then lost, even if it's a repeat.
@@ -225,7 +204,7 @@ export fn Tracker.push_slice(
     every at, point in positions {
       atom = first_atom + at
       @topology.is_ignored[atom]
-        or given.is_same_place(@frame.positions[atom], @frame.as_pushed[atom], point)
+        or given.is_same_place(@frame.measured[atom], @frame.as_pushed[atom], point)
     }
   }
 
@@ -234,7 +213,7 @@ export fn Tracker.push_slice(
       and old @phase is :filling(:rectangular(size)) | :between_frames(some(:rectangular(size))) {
     every at, point in positions {
       atom = first_atom + at
-      @topology.is_ignored[atom] or identical(@frame.positions[atom], size.bring_near(point))
+      @topology.is_ignored[atom] or identical(@frame.measured[atom], size.centered_image(point))
     }
   }
 
@@ -259,7 +238,7 @@ export fn Tracker.push_slice(
   claim if succeeds and result.missing_atoms == 0 and old @phase is :filling(given) {
     every contact: Contact {
       @ledger.history[old @ledger.frames].has(contact)
-        == touching.snapshot(@topology, @cutoffs, given, @frame.positions).has(contact)
+        == touching.snapshot(@topology, @cutoffs, given, @frame.measured).has(contact)
     }
   }
 
@@ -299,7 +278,7 @@ export fn Tracker.push_slice(
     :between_frames(some(given)) if @ledger.last_number == frame_number => given
     // A discarded frame has taken the place of this one's atoms, but an empty slice needs none.
     :between_frames(none) if positions.is_empty() and @ledger.last_number == frame_number => {
-      if not 0 <= first_atom <= @frame.positions.size { fail :slice_out_of_range }
+      if not 0 <= first_atom <= @frame.measured.size { fail :slice_out_of_range }
       return Progress { missing_atoms: 0, episodes: [] }
     }
     :filling(_) | :between_frames(_) => fail :frame_not_open(frame_number)
@@ -311,7 +290,7 @@ export fn Tracker.push_slice(
     return Progress { missing_atoms: @frame.missing, episodes: [] }
   }
 
-  found = touching.find_contacts(@topology, @cutoffs, box, @frame.positions)
+  found = touching.find_contacts(@topology, @cutoffs, box, @frame.measured)
   @phase = :between_frames(box)
   Progress { missing_atoms: 0, episodes: @ledger.record(frame_number, found) }
 }

@@ -10,7 +10,7 @@ test "random atoms in a skewed box match a direct check, in any unit" (seed: u32
   BoxEdges { a, b, c } = whole_box(edit rng)
   box = SkewedBox.new(BoxEdges { a: a * unit, b: b * unit, c: c * unit })
   positions = List.filled_by(40, _ => {
-    box.bring_near(at(rng.normal(), rng.normal(), rng.normal()) * 50.0 * unit)
+    box.turn_into_brick(at(rng.normal(), rng.normal(), rng.normal()) * 50.0 * unit)
   })
 
   check_any_box(:skewed(box), positions, 10, unit * (0.1 + 5.0 * rng.float()))
@@ -27,7 +27,7 @@ test "rounding loses no pair that's a cutoff apart in a skewed box" {
   box = SkewedBox.new(staggered)
   start = each(-10.0, -4.0 * cutoff, -4.0 * OpenAxis.new(cutoff, 10.0).reach, 10.0 - 4.0 * cutoff)
   points = along(each(Direction.all), around_borders(start, cutoff, 8))
-  positions = points.map(point => box.bring_near(point))
+  positions = points.map(point => box.turn_into_brick(point))
   expect check_any_box(:skewed(box), positions + positions, points.size, cutoff) > 0
 }
 

@@ -5,19 +5,20 @@ import ./problem { Problem }
 import ./space { Point }
 
 pub type Frame {
-  // These are the images that the box keeps. An atom that hasn't arrived has a stale position.
-  pub readonly positions: List<Point>,
+  // Each atom's `measured_point` in the frame's box. This is stale for an atom that hasn't arrived,
+  // and may be for one that's ignored.
+  pub readonly measured: List<Point>,
   // A skewed box's images are rounded, so it also keeps what each measured atom's first slice said.
   pub readonly as_pushed: List<Point>,
   pub readonly has_arrived: List<Bool>,
   pub readonly missing: Int,
 }
-  claim @has_arrived.size == @as_pushed.size == @positions.size
+  claim @has_arrived.size == @as_pushed.size == @measured.size
   claim @missing == @has_arrived.count(arrived => not arrived)
 
 pub fn Frame.new(atom_count: Size) -> Frame {
   Frame {
-    positions: List.filled(atom_count, Point { x: 0.0, y: 0.0, z: 0.0 }),
+    measured: List.filled(atom_count, Point { x: 0.0, y: 0.0, z: 0.0 }),
     as_pushed: List.filled(atom_count, Point { x: 0.0, y: 0.0, z: 0.0 }),
     has_arrived: List.filled(atom_count, false),
     missing: atom_count,
@@ -26,7 +27,7 @@ pub fn Frame.new(atom_count: Size) -> Frame {
 
 // Forgets every atom, and keeps the memory for the next frame.
 pub fn Frame.clear(edit self) {
-  claim @missing == @positions.size
+  claim @missing == @measured.size
 
   @has_arrived.fill(false)
   @missing = @has_arrived.size
@@ -40,12 +41,12 @@ pub spec fn Frame.accepts(
   first_atom: Int,
   slice: [Point],
 ) -> Bool {
-  0 <= first_atom and first_atom + slice.size <= @positions.size and every at, point in slice {
+  0 <= first_atom and first_atom + slice.size <= @measured.size and every at, point in slice {
     atom = first_atom + at
     point.is_finite()
       and not box.is_too_far(point)
       and if @has_arrived[atom] and not is_ignored[atom] {
-        box.is_same_place(@positions[atom], @as_pushed[atom], point)
+        box.is_same_place(@measured[atom], @as_pushed[atom], point)
       }
   }
 }
@@ -59,23 +60,21 @@ pub spec fn Frame.has_gained(
   first_atom: Int,
   slice: [Point],
 ) -> Bool {
-  @positions.size == before.positions.size == is_ignored.size and every atom in 0..@positions.size {
+  @measured.size == before.measured.size == is_ignored.size and every atom in 0..@measured.size {
     is_in_slice = first_atom <= atom < first_atom + slice.size
+    is_new = is_in_slice and not before.has_arrived[atom]
     @has_arrived[atom] == (before.has_arrived[atom] or is_in_slice)
       and identical(
-        @positions[atom],
-        if is_in_slice and not before.has_arrived[atom] {
-          box.kept_image(slice[atom - first_atom], is_ignored[atom])
+        @measured[atom],
+        if is_new and (box is :rectangular(_) or not is_ignored[atom]) {
+          box.measured_point(slice[atom - first_atom])
         } else {
-          before.positions[atom]
+          before.measured[atom]
         },
       )
       and identical(
         @as_pushed[atom],
-        if is_in_slice
-            and not before.has_arrived[atom]
-            and box is :skewed(_)
-            and not is_ignored[atom] {
+        if is_new and box is :skewed(_) and not is_ignored[atom] {
           slice[atom - first_atom]
         } else {
           before.as_pushed[atom]
@@ -87,7 +86,7 @@ pub spec fn Frame.has_gained(
 // Adds the slice's new atoms, and passes over those that have already arrived.
 pub fn Frame.add(edit self, box: PeriodicBox, is_ignored: [Bool], first_atom: Int, slice: [Point])
     fails Problem {
-  proved require is_ignored.size == @positions.size
+  proved require is_ignored.size == @measured.size
 
   claim succeeds == (old self).accepts(box, is_ignored, first_atom, slice)
   claim if fails or old @missing == 0 { identical(self, old self) }
@@ -104,7 +103,7 @@ pub fn Frame.add(edit self, box: PeriodicBox, is_ignored: [Bool], first_atom: In
 // Refuses a slice for any reason that doesn't depend on which atoms have arrived.
 inline fn Frame.check_positions(self, box: PeriodicBox, first_atom: Int, slice: [Point])
     fails Problem {
-  if not 0 <= first_atom <= @positions.size - slice.size { fail :slice_out_of_range }
+  if not 0 <= first_atom <= @measured.size - slice.size { fail :slice_out_of_range }
   if slice.find_where(point => not point.is_finite()) is some(at) {
     fail :not_finite(first_atom + at)
   }
@@ -121,13 +120,13 @@ fn Frame.add_overlapping(
   first_atom: Int,
   slice: [Point],
 ) fails Problem {
-  proved require is_ignored.size == @positions.size
-  proved require 0 <= first_atom <= @positions.size - slice.size
+  proved require is_ignored.size == @measured.size
+  proved require 0 <= first_atom <= @measured.size - slice.size
 
   claim succeeds == every at, point in slice {
     atom = first_atom + at
     if (old @has_arrived)[atom] and not is_ignored[atom] {
-      box.is_same_place((old @positions)[atom], (old @as_pushed)[atom], point)
+      box.is_same_place((old @measured)[atom], (old @as_pushed)[atom], point)
     }
   }
 
@@ -135,9 +134,7 @@ fn Frame.add_overlapping(
   for at, point in slice {
     atom = first_atom + at
     if not @has_arrived[atom] or is_ignored[atom] { continue }
-    if not box.is_same_place(@positions[atom], @as_pushed[atom], point) {
-      fail :repeated_atom(atom)
-    }
+    if not box.is_same_place(@measured[atom], @as_pushed[atom], point) { fail :repeated_atom(atom) }
   }
 
   for at in 0..slice.size {
@@ -157,8 +154,8 @@ inline fn Frame.store(
   first_atom: Int,
   slice: [Point],
 ) {
-  proved require is_ignored.size == @positions.size
-  proved require 0 <= first_atom <= @positions.size - slice.size
+  proved require is_ignored.size == @measured.size
+  proved require 0 <= first_atom <= @measured.size - slice.size
   proved require not @has_arrived[first_atom..first_atom + slice.size].has(true)
 
   claim @has_gained(old self, box, is_ignored, first_atom, slice)
@@ -167,16 +164,19 @@ inline fn Frame.store(
     :rectangular(size) => {
       for at, point in slice {
         atom = first_atom + at
-        @positions[atom] = size.bring_near(point)
+        @measured[atom] = size.centered_image(point)
         @has_arrived[atom] = true
       }
     }
     :skewed(skewed) => {
       for at, point in slice {
         atom = first_atom + at
-        @positions[atom] = if is_ignored[atom] { point } else { skewed.bring_near(point) }
-        if not is_ignored[atom] { @as_pushed[atom] = point }
         @has_arrived[atom] = true
+
+        // Turning a point is slow enough to be worth skipping, where centering one isn't.
+        if is_ignored[atom] { continue }
+        @measured[atom] = skewed.turn_into_brick(point)
+        @as_pushed[atom] = point
       }
     }
   }

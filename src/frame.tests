@@ -3,7 +3,7 @@ import ./samples { along, at, cube }
 const box = PeriodicBox.rectangular(cube(5))
 
 fn Frame.push(edit self, first_atom: Int, slice: [Point]) {
-  @add(box, List.filled(@positions.size, false), first_atom, slice)
+  @add(box, List.filled(@measured.size, false), first_atom, slice)
 }
 
 test "slices fill a frame in any order, and again once it's cleared" {
@@ -14,7 +14,7 @@ test "slices fill a frame in any order, and again once it's cleared" {
     frame.push(4, [])
     expect frame.missing == 2
     frame.push(1, along(:x, [2.0, 3.0]))
-    expect frame.missing == 0 and frame.positions == along(:x, [x, 2.0, -2.0, -1.0])
+    expect frame.missing == 0 and frame.measured == along(:x, [x, 2.0, -2.0, -1.0])
     frame.clear()
   }
 }
@@ -23,7 +23,7 @@ test "a repeated atom may be at another image, and only its image in the box is 
   var frame = Frame.new(4)
   frame.push(1, along(:x, [2.0, 3.0]))
   frame.push(0, along(:x, [1.0, 7.0, -2.0, 4.0]))
-  expect frame.missing == 0 and frame.positions == along(:x, [1.0, 2.0, -2.0, -1.0])
+  expect frame.missing == 0 and frame.measured == along(:x, [1.0, 2.0, -2.0, -1.0])
 }
 
 test "a bad slice is refused whole" {

@@ -47,26 +47,26 @@ pub spec fn PeriodicBox.is_too_far(self, point: Point) -> Bool {
   self is :skewed(box) and box.is_too_far(point)
 }
 
-// The image of an atom that a frame keeps. Bringing one into a skewed box takes several times as
-// long as storing it, so that's skipped for an atom that will never be measured.
-pub spec fn PeriodicBox.kept_image(self, point: Point, is_ignored: Bool) -> Point {
+// The point that an atom at this position is measured at. A rectangular box's is an exact image of
+// the position. A skewed box's isn't, since it's in the brick's turned axes, and is rounded.
+pub spec fn PeriodicBox.measured_point(self, position: Point) -> Point {
   match self {
-    :rectangular(size) => size.bring_near(point)
-    :skewed(box) => if is_ignored { point } else { box.bring_near(point) }
+    :rectangular(size) => size.centered_image(position)
+    :skewed(box) => box.turn_into_brick(position)
   }
 }
 
 // Whether `point` is where an atom already is, or at an image of that. It mustn't be too far. Only
 // a skewed box looks at `as_pushed`, which is the position that `kept` was made from.
 pub fn PeriodicBox.is_same_place(self, kept: Point, as_pushed: Point, point: Point) -> Bool {
-  claim if identical(kept, @kept_image(point, false)) { result }
+  claim if identical(kept, @measured_point(point)) { result }
 
   match self {
-    :rectangular(size) => kept.has_same_bits(size.bring_near(point))
+    :rectangular(size) => kept.has_same_bits(size.centered_image(point))
     :skewed(box) => {
       // Most images come to the same point, which is quick to see. The rest are settled exactly,
       // since a tolerance would add to the rounding that can decide a pair.
-      image = box.bring_near(point)
+      image = box.turn_into_brick(point)
       kept.has_same_bits(image)
         or box.brick.is_within(kept, image, 0.0)
         or box.are_images(as_pushed, point)
@@ -74,7 +74,7 @@ pub fn PeriodicBox.is_same_place(self, kept: Point, as_pushed: Point, point: Poi
   }
 }
 
-// The direct distance check, between the nearest images of two points. Bring both near first.
+// The direct distance check, between the nearest images of two atoms' measured points.
 pub fn PeriodicBox.is_within(self, a: Point, b: Point, cutoff: F64) -> Bool {
   match self {
     :rectangular(size) => size.is_within(a, b, cutoff)

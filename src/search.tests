@@ -49,7 +49,7 @@ test "distant atoms in a skewed box aren't measured, whatever its edges, even va
   a = given.a * rng.float() + given.b * rng.float() + given.c * rng.float().powi(20)
   direction = at(rng.normal(), rng.normal(), rng.normal())
   b = a + direction * (30.0 / direction.length())
-  expect not is_measured(:skewed(box), box.bring_near(a), box.bring_near(b), 4.0)
+  expect not is_measured(:skewed(box), box.turn_into_brick(a), box.turn_into_brick(b), 4.0)
 }
 
 test "a stray atom never gets atoms five cutoffs apart measured, wherever it is" (seed: u32) {
@@ -63,7 +63,7 @@ test "a stray atom never gets atoms five cutoffs apart measured, wherever it is"
     a = at(size.x * rng.float(), 0, 0)
     points = [a, a + at(5.0 * cutoff, 0, 0), at(out[0], out[1], out[2])]
 
-    positions = points.map(point => size.bring_near(point))
+    positions = points.map(point => size.centered_image(point))
     grid = Grid.new(:rectangular(size), cutoff, extent(positions, [0, 1, 2]))
     expect not atoms_around_cells(grid, positions, [0]).has(grid.cell_of(positions[1]))
   }

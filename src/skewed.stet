@@ -1,4 +1,4 @@
-// A skewed box: which positions it accepts, and how they're brought into its brick.
+// A skewed box: which positions it accepts, and how they're turned into its brick.
 
 import math
 import ./brick { Brick }
@@ -76,9 +76,9 @@ pub fn SkewedBox.are_images(self, from: Point, to: Point) -> Bool {
     and math.exact_dot(weights, [a.z, b.z, c.z, from.z, to.z]) == 0.0
 }
 
-// Returns the point's image in the brick, in the brick's own axes. It's inline for the sake of the
-// loop over a slice.
-pub inline fn SkewedBox.bring_near(self, point: Point) -> Point {
+// Moves the point into the brick, and turns it to the brick's own axes. So the result is only
+// comparable with others of its kind. It's inline for the sake of the loop over a slice.
+pub inline fn SkewedBox.turn_into_brick(self, point: Point) -> Point {
   // Whole boxes come off first. Turning a distant point would round away its place in the box.
   var boxes = [0.0; 3]
   for i, reciprocal in @reciprocals { boxes[i] = point.dot(reciprocal).round_half_even() }

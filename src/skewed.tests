@@ -46,14 +46,14 @@ test "an image a million boxes out is measured as finely as one in the box" (see
   Point { x: u, y: v, z: w } = whole_point(edit rng, 900_000)
   far = point + given.position(u, v, w)
   expect not box.is_too_far(far)
-  expect box.brick.is_within(box.bring_near(point), box.bring_near(far), 1e-11)
+  expect box.brick.is_within(box.turn_into_brick(point), box.turn_into_brick(far), 1e-11)
 }
 
 test "whole boxes come off exactly, even where their product would round" {
   edge = 1e9 + 0.1
   box = SkewedBox.new(BoxEdges { ..staggered, c: at(0, 0, edge) })
   z = edge * 999_999.0 + 5.0
-  expect box.bring_near(at(1, 2, z)) == at(1, 2, z % edge)
+  expect box.turn_into_brick(at(1, 2, z)) == at(1, 2, z % edge)
 }
 
 // Returns the length of `to - from`, less these numbers of edges. Only the last steps round.
@@ -82,7 +82,7 @@ fn check_rounding(edit rng: random.Rng, given: BoxEdges, start: Point, tolerance
   to = start + any_direction(edit rng) * (thinnest / 4.0) + given.position(back.x, back.y, back.z)
   distance = true_distance(given, from, to, back - out)
 
-  (a, b) = (box.bring_near(from), box.bring_near(to))
+  (a, b) = (box.turn_into_brick(from), box.turn_into_brick(to))
   expect box.brick.is_within(a, b, distance + tolerance)
 
   // Far out, `to` may have been rounded so much that another of its images is nearer.

@@ -47,10 +47,10 @@ pub fn is_length(length: F64) -> Bool {
 
 // Returns the point's one image in the box that's centered on the origin. Nothing is rounded, so
 // exact images all give the same bits.
-pub inline fn BoxSize.bring_near(self, point: Point) -> Point {
+pub inline fn BoxSize.centered_image(self, point: Point) -> Point {
   (x, y, z) = (minus_boxes(point.x, @x), minus_boxes(point.y, @y), minus_boxes(point.z, @z))
   if x.abs() < @x / 2.0 and y.abs() < @y / 2.0 and z.abs() < @z / 2.0 { return Point { x, y, z } }
-  @bring_near_slowly(point)
+  @centered_image_slowly(point)
 }
 
 // This only rounds at the end. So an answer that's within half a side of 0 is exact, since such a
@@ -60,7 +60,7 @@ fn minus_boxes(coordinate: F64, side: F64) -> F64 {
 }
 
 // This is for a point that's at a face, or so far out that the count of its boxes rounds.
-fn BoxSize.bring_near_slowly(self, point: Point) -> Point {
+fn BoxSize.centered_image_slowly(self, point: Point) -> Point {
   Point { x: centered(point.x, @x), y: centered(point.y, @y), z: centered(point.z, @z) }
 }
 
@@ -73,7 +73,7 @@ fn centered(coordinate: F64, side: F64) -> F64 {
 
 // The direct distance check, between `a` and the nearest image of `b`. It takes any points, but its
 // rounding grows with their distance from the origin. README.md's bound of 1e-15 of the cutoff is
-// for the results of `bring_near`, which are all that a frame gives it.
+// for the results of `centered_image`, which are all that a frame gives it.
 pub fn BoxSize.is_within(self, a: Point, b: Point, cutoff: F64) -> Bool {
   x = nearest_offset(a.x, b.x, @x)
   y = nearest_offset(a.y, b.y, @y)

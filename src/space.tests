@@ -58,7 +58,7 @@ test is_length {
 }
 
 fn BoxSize.are_images(self, a: Point, b: Point) -> Bool {
-  @bring_near(a).has_same_bits(@bring_near(b))
+  @centered_image(a).has_same_bits(@centered_image(b))
 }
 
 test "points are images just when they're whole sides apart" (a: Coordinate, b: Coordinate) {
@@ -81,15 +81,15 @@ test "any finite point is brought into the box, and its slow way gives the same 
   sides = BoxSize { x: size.x.abs(), y: size.y.abs(), z: size.z.abs() }
   if not sides.is_valid() or not point.is_finite() { return }
 
-  image = sides.bring_near(point)
-  expect image.has_same_bits(sides.bring_near_slowly(point))
+  image = sides.centered_image(point)
+  expect image.has_same_bits(sides.centered_image_slowly(point))
   for (coordinate, side) in [(image.x, sides.x), (image.y, sides.y), (image.z, sides.z)] {
     expect -side / 2.0 <= coordinate < side / 2.0
   }
 }
 
 test "both faces are one place, and so are both zeros" {
-  expect box.bring_near(at(each(5.0, -5.0, 15.0), each(0.0, -0.0, -20.0), 0.0))
+  expect box.centered_image(at(each(5.0, -5.0, 15.0), each(0.0, -0.0, -20.0), 0.0))
     .has_same_bits(at(-5.0, 0.0, 0.0))
-  expect box.bring_near(at(each(0.0, -0.0, -10.0), 0.0, 0.0)).has_same_bits(at(0.0, 0.0, 0.0))
+  expect box.centered_image(at(each(0.0, -0.0, -10.0), 0.0, 0.0)).has_same_bits(at(0.0, 0.0, 0.0))
 }
