@@ -25,28 +25,28 @@ pub data Settings {
 // episodes that are then known to be over. The tracker doesn't keep them.
 pub data Progress { missing_atoms: Int, episodes: List<Episode> }
 
-type Phase =
-  // This has the box of the frame that was just completed, unless another has been begun since.
-  | between_frames(PeriodicBox?)
-  | filling(PeriodicBox)
-  | finished
+// What has become of the frame that was begun last, unless the run has finished.
+type Phase = not_begun | filling | completed | discarded | finished
+
+spec fn Phase.is_between_frames(self) -> Bool { self is :not_begun | :completed | :discarded }
 
 // Follows one run of a simulation.
 pub type Tracker {
   topology: Topology,
   cutoffs: Cutoffs,
+  // The frame that was begun last.
   frame: Frame,
   ledger: Ledger,
-  phase: Phase = :between_frames(none),
+  phase: Phase = :not_begun,
   frames_discarded: Size = 0,
   // The numbers of the frames that were discarded. Only the claims see this.
   discarded: ProofOnly<List<Int>> = proof_only([]),
 }
   claim @frame.measured.size == @topology.group_of.size
   claim @cutoffs.are_valid()
-  claim if @phase is :filling(box) { box.is_valid() }
-  claim if @phase is :filling(_) { @frame.missing > 0 or @frame.measured.is_empty() }
-  claim if @phase is :between_frames(some(_)) { @frame.missing == 0 and @ledger.frames > 0 }
+  claim if @phase is :filling { @frame.missing > 0 or @frame.measured.is_empty() }
+  claim if @phase is :not_begun { @ledger.frames == 0 }
+  claim if @phase is :completed { @frame.missing == 0 and @ledger.frames > 0 }
   claim @frames_discarded == @discarded.size
   claim every number in @ledger.numbers { 0 <= number < @ledger.frames + @frames_discarded }
   claim every number in @discarded {
@@ -72,7 +72,7 @@ export fn Tracker.new(roles: [Role], group_of_atom: [Int], settings: Settings) -
     result.topology.roles == roles
       and result.topology.group_of == group_of_atom
       and identical(result.cutoffs, settings.cutoffs)
-      and result.phase is :between_frames(none)
+      and result.phase is :not_begun
   }
 
   claim if succeeds {
@@ -95,11 +95,12 @@ export fn Tracker.new(roles: [Role], group_of_atom: [Int], settings: Settings) -
 
 // Opens the next frame in a rectangular box of its own, and returns its number. The first is 0.
 export fn Tracker.begin_frame(edit self, box: BoxSize) -> Int fails Problem {
-  claim succeeds == (old @phase is :between_frames(_) and box.is_valid())
+  claim succeeds == ((old @phase).is_between_frames() and box.is_valid())
   claim if fails { identical(self, old self) } else { @frame.missing == @frame.measured.size }
   claim if succeeds {
     result == @ledger.history.size + @discarded.size
-      and identical(@phase, Phase.filling(:rectangular(box)))
+      and @phase is :filling
+      and identical(@frame.box, PeriodicBox.rectangular(box))
   }
 
   @check_between_frames()
@@ -116,15 +117,14 @@ export fn Tracker.begin_frame_with_edges(edit self, box: BoxEdges) -> Int fails 
     box.lengths().are_in_range() and not box.are_nearly_flat()
   }
 
-  claim succeeds == (old @phase is :between_frames(_) and is_valid)
+  claim succeeds == ((old @phase).is_between_frames() and is_valid)
   claim if fails { identical(self, old self) } else { @frame.missing == @frame.measured.size }
   claim if succeeds {
     result == @ledger.history.size + @discarded.size
+      and @phase is :filling
       and identical(
-        @phase,
-        Phase.filling(
-          if box.are_along_axes() { :rectangular(sides) } else { :skewed(SkewedBox.new(box)) }
-        ),
+        @frame.box,
+        if box.are_along_axes() { :rectangular(sides) } else { :skewed(SkewedBox.new(box)) },
       )
   }
 
@@ -144,15 +144,14 @@ export fn Tracker.begin_frame_with_angles(edit self, lengths: BoxLengths, angles
     lengths.are_in_range() and angles.make_a_box() and not box.are_nearly_flat()
   }
 
-  claim succeeds == (old @phase is :between_frames(_) and is_valid)
+  claim succeeds == ((old @phase).is_between_frames() and is_valid)
   claim if fails { identical(self, old self) } else { @frame.missing == @frame.measured.size }
   claim if succeeds {
     result == @ledger.history.size + @discarded.size
+      and @phase is :filling
       and identical(
-        @phase,
-        Phase.filling(
-          if angles.are_right() { :rectangular(sides) } else { :skewed(SkewedBox.new(box)) }
-        ),
+        @frame.box,
+        if angles.are_right() { :rectangular(sides) } else { :skewed(SkewedBox.new(box)) },
       )
   }
 
@@ -172,10 +171,10 @@ export fn Tracker.push_slice(
 ) -> Progress fails Problem {
   spec stop = first_atom + positions.size
   spec is_open =
-    old @phase is :filling(_) and frame_number == old @ledger.frames + (old @discarded).size
+    old @phase is :filling and frame_number == old @ledger.frames + (old @discarded).size
   spec is_just_completed =
-    old @phase is :between_frames(_) and (old @ledger.numbers).last() == frame_number
-  spec is_still_held = old @phase is :between_frames(some(_))
+    (old @phase).is_between_frames() and (old @ledger.numbers).last() == frame_number
+  spec is_still_held = old @phase is :completed
 
   claim succeeds
     == ((is_open or (is_just_completed and (is_still_held or positions.is_empty())))
@@ -184,9 +183,7 @@ export fn Tracker.push_slice(
       and every point in positions {
         point.x.is_finite() and point.y.is_finite() and point.z.is_finite()
       }
-      and if old @phase is :filling(given) | :between_frames(some(given)) {
-        (old @frame).accepts(given, @topology.is_ignored, first_atom, positions)
-      })
+      and (old @frame).accepts(@topology.is_ignored, first_atom, positions))
 
   // No position that was sent for a discarded frame is ever counted.
   claim if @discarded.has(frame_number) { fails }
@@ -195,22 +192,20 @@ export fn Tracker.push_slice(
   claim if succeeds and is_just_completed { result == Progress { missing_atoms: 0, episodes: [] } }
 
   // The slice's new atoms arrive at these positions, and the others are left alone.
-  claim if succeeds and old @phase is :filling(given) {
-    @frame.has_gained(old @frame, given, @topology.is_ignored, first_atom, positions)
+  claim if succeeds and old @phase is :filling {
+    @frame.has_gained(old @frame, @topology.is_ignored, first_atom, positions)
   }
 
   // No position that could make a contact is accepted and then lost, even if it's a repeat.
-  claim if succeeds and old @phase is :filling(given) | :between_frames(some(given)) {
+  claim if succeeds {
     every at, point in positions {
       atom = first_atom + at
-      @topology.is_ignored[atom]
-        or given.is_same_place(@frame.measured[atom], @frame.as_pushed[atom], point)
+      @topology.is_ignored[atom] or @frame.is_same_place(atom, point)
     }
   }
 
   // In a rectangular box, an atom is kept just as it would be if this copy had come first.
-  claim if succeeds
-      and old @phase is :filling(:rectangular(size)) | :between_frames(some(:rectangular(size))) {
+  claim if succeeds and @frame.box is :rectangular(size) {
     every at, point in positions {
       atom = first_atom + at
       @topology.is_ignored[atom] or identical(@frame.measured[atom], size.centered_image(point))
@@ -224,21 +219,17 @@ export fn Tracker.push_slice(
     identical(self, old self)
   }
 
-  // The frame stays open, in the same box, for as long as atoms are missing.
+  // The frame stays open for as long as atoms are missing.
   claim if succeeds and is_open {
     result.missing_atoms == @frame.has_arrived.count(arrived => not arrived)
-      and if result.missing_atoms > 0 {
-        identical(@phase, old @phase)
-      } else {
-        old @phase is :filling(given) and identical(@phase, Phase.between_frames(given))
-      }
+      and @phase == if result.missing_atoms > 0 { Phase.filling } else { Phase.completed }
   }
 
   // What's recorded is the contacts of those positions, in that box and with the run's cutoffs.
-  claim if succeeds and result.missing_atoms == 0 and old @phase is :filling(given) {
+  claim if succeeds and result.missing_atoms == 0 and old @phase is :filling {
     every contact: Contact {
       @ledger.history[old @ledger.frames].has(contact)
-        == touching.snapshot(@topology, @cutoffs, given, @frame.measured).has(contact)
+        == touching.snapshot(@topology, @cutoffs, @frame.box, @frame.measured).has(contact)
     }
   }
 
@@ -273,46 +264,50 @@ export fn Tracker.push_slice(
     }
   }
 
-  box = match @phase {
-    :filling(given) if frame_number == @current_number() => given
-    :between_frames(some(given)) if @ledger.last_number == frame_number => given
-    // A discarded frame has taken the place of this one's atoms, but an empty slice needs none.
-    :between_frames(none) if positions.is_empty() and @ledger.last_number == frame_number => {
-      if not 0 <= first_atom <= @frame.measured.size { fail :slice_out_of_range }
-      return Progress { missing_atoms: 0, episodes: [] }
-    }
-    :filling(_) | :between_frames(_) => fail :frame_not_open(frame_number)
-    :finished => fail :run_finished
-  }
+  if @phase is :finished { fail :run_finished }
+  if not @takes_slice(frame_number, positions) { fail :frame_not_open(frame_number) }
+  @frame.add(@topology.is_ignored, first_atom, positions)
 
-  @frame.add(box, @topology.is_ignored, first_atom, positions)
-  if @frame.missing > 0 or @phase is :between_frames(_) {
+  // A late slice has only been checked, since it can have nothing new.
+  if @phase is not :filling { return Progress { missing_atoms: 0, episodes: [] } }
+  if @frame.missing > 0 {
     return Progress { missing_atoms: @frame.missing, episodes: [] }
   }
 
-  found = touching.find_contacts(@topology, @cutoffs, box, @frame.measured)
-  @phase = :between_frames(box)
+  found = touching.find_contacts(@topology, @cutoffs, @frame.box, @frame.measured)
+  @phase = :completed
   Progress { missing_atoms: 0, episodes: @ledger.record(frame_number, found) }
+}
+
+// Says which frames may take a slice.
+fn Tracker.takes_slice(self, frame_number: Int, positions: [Point]) -> Bool {
+  match @phase {
+    :filling => frame_number == @current_number()
+    :completed => @ledger.last_number == frame_number
+    // The completed frame's atoms have been overwritten, but an empty slice repeats none of them.
+    :discarded => @ledger.last_number == frame_number and positions.is_empty()
+    :not_begun | :finished => false
+  }
 }
 
 // Drops the open frame, if there is one. Its number is never used again.
 export fn Tracker.discard_frame(edit self) {
-  claim if old @phase is :filling(_) {
-    @phase is :between_frames(none) and @discarded == old @discarded + [(old self).current_number()]
+  claim if old @phase is :filling {
+    @phase is :discarded and @discarded == old @discarded + [(old self).current_number()]
   } else {
     identical(self, old self)
   }
 
-  if @phase is not :filling(_) { return }
+  if @phase is not :filling { return }
   number = @current_number()
-  @phase = :between_frames(none)
+  @phase = :discarded
   @discarded = proof_only(@discarded + [number])
   @frames_discarded += 1
 }
 
 // Ends the run, and returns the episodes that this cuts off. The totals can still be read.
 export fn Tracker.finish(edit self) -> List<Episode> fails Problem {
-  claim succeeds == (old @phase is :between_frames(_))
+  claim succeeds == ((old @phase).is_between_frames())
   claim if fails { identical(self, old self) }
   claim if succeeds { result == @ledger.unfinished() and @phase is :finished }
 
@@ -340,8 +335,8 @@ export fn describe(refusal: Problem) -> Text { "{refusal}" }
 fn Tracker.open_frame(edit self, box: PeriodicBox) -> Int {
   proved require box.is_valid()
 
-  @frame.clear()
-  @phase = :filling(box)
+  @frame.begin(box)
+  @phase = :filling
   @current_number()
 }
 
@@ -350,8 +345,8 @@ fn Tracker.current_number(self) -> Int { @ledger.frames + @frames_discarded }
 
 fn Tracker.check_between_frames(self) fails Problem {
   match @phase {
-    :between_frames(_) => {}
-    :filling(_) => fail :frame_incomplete(@frame.missing)
+    :not_begun | :completed | :discarded => {}
+    :filling => fail :frame_incomplete(@frame.missing)
     :finished => fail :run_finished
   }
 }

@@ -141,3 +141,10 @@ pub fn Brick.is_within(self, a: Point, b: Point, cutoff: F64) -> Bool {
     })
   })
 }
+
+// Whether two placed points are no distance apart. Equal bits are the usual case, and the quick
+// one. But images of a point that's on a face may be placed on opposite faces, which only the
+// distance check sees through.
+pub fn Brick.is_same_place(self, a: Point, b: Point) -> Bool {
+  a.has_same_bits(b) or @is_within(a, b, 0.0)
+}

@@ -56,24 +56,6 @@ pub spec fn PeriodicBox.measured_point(self, position: Point) -> Point {
   }
 }
 
-// Whether `point` is where an atom already is, or at an image of that. It mustn't be too far. Only
-// a skewed box looks at `as_pushed`, which is the position that `kept` was made from.
-pub fn PeriodicBox.is_same_place(self, kept: Point, as_pushed: Point, point: Point) -> Bool {
-  claim if identical(kept, @measured_point(point)) { result }
-
-  match self {
-    :rectangular(size) => kept.has_same_bits(size.centered_image(point))
-    :skewed(box) => {
-      // Most images come to the same point, which is quick to see. The rest are settled exactly,
-      // since a tolerance would add to the rounding that can decide a pair.
-      image = box.turn_into_brick(point)
-      kept.has_same_bits(image)
-        or box.brick.is_within(kept, image, 0.0)
-        or box.are_images(as_pushed, point)
-    }
-  }
-}
-
 // The direct distance check, between the nearest images of two atoms' measured points.
 pub fn PeriodicBox.is_within(self, a: Point, b: Point, cutoff: F64) -> Bool {
   match self {
