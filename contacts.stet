@@ -38,20 +38,26 @@ pub type Tracker {
   frame: Frame,
   ledger: Ledger,
   phase: Phase = :not_begun,
-  frames_discarded: Size = 0,
+  // The number of the open frame, or else of the next.
+  current_number: Size = 0,
+  // The number of the frame that was completed last.
+  last_completed: Int? = none,
   // The numbers of the frames that were discarded. Only the claims see this.
   discarded: ProofOnly<List<Int>> = proof_only([]),
 }
   claim @frame.measured.size == @topology.group_of.size
   claim @cutoffs.are_valid()
+  claim if @phase is :not_begun { @current_number == 0 }
   claim if @phase is :filling { @frame.missing > 0 or @frame.measured.is_empty() }
-  claim if @phase is :not_begun { @ledger.frames == 0 }
   claim if @phase is :completed { @frame.missing == 0 and @ledger.frames > 0 }
-  claim @frames_discarded == @discarded.size
-  claim every number in @ledger.numbers { 0 <= number < @ledger.frames + @frames_discarded }
-  claim every number in @discarded {
-    number < @ledger.frames + @frames_discarded and not @ledger.numbers.has(number)
-  }
+
+  // Each frame that's completed or discarded uses up one number, and no number is both.
+  claim @current_number == @ledger.history.size + @discarded.size
+  claim @last_completed == @ledger.numbers.last()
+  claim every number in @ledger.numbers { 0 <= number < @current_number }
+  claim every number in @discarded { number < @current_number and not @ledger.numbers.has(number) }
+
+  // The settings never change, and only a slice can record a frame.
   claim every method { @ledger.min_gap == old @ledger.min_gap }
   claim every method {
     identical(@topology, old @topology) and identical(@cutoffs, old @cutoffs)
@@ -98,7 +104,7 @@ export fn Tracker.begin_frame(edit self, box: BoxSize) -> Int fails Problem {
   claim succeeds == ((old @phase).is_between_frames() and box.is_valid())
   claim if fails { identical(self, old self) } else { @frame.missing == @frame.measured.size }
   claim if succeeds {
-    result == @ledger.history.size + @discarded.size
+    result == @current_number
       and @phase is :filling
       and identical(@frame.box, PeriodicBox.rectangular(box))
   }
@@ -120,7 +126,7 @@ export fn Tracker.begin_frame_with_edges(edit self, box: BoxEdges) -> Int fails 
   claim succeeds == ((old @phase).is_between_frames() and is_valid)
   claim if fails { identical(self, old self) } else { @frame.missing == @frame.measured.size }
   claim if succeeds {
-    result == @ledger.history.size + @discarded.size
+    result == @current_number
       and @phase is :filling
       and identical(
         @frame.box,
@@ -147,7 +153,7 @@ export fn Tracker.begin_frame_with_angles(edit self, lengths: BoxLengths, angles
   claim succeeds == ((old @phase).is_between_frames() and is_valid)
   claim if fails { identical(self, old self) } else { @frame.missing == @frame.measured.size }
   claim if succeeds {
-    result == @ledger.history.size + @discarded.size
+    result == @current_number
       and @phase is :filling
       and identical(
         @frame.box,
@@ -170,8 +176,7 @@ export fn Tracker.push_slice(
   positions: [Point],
 ) -> Progress fails Problem {
   spec stop = first_atom + positions.size
-  spec is_open =
-    old @phase is :filling and frame_number == old @ledger.frames + (old @discarded).size
+  spec is_open = old @phase is :filling and frame_number == old @current_number
   spec is_just_completed =
     (old @phase).is_between_frames() and (old @ledger.numbers).last() == frame_number
   spec is_still_held = old @phase is :completed
@@ -276,16 +281,18 @@ export fn Tracker.push_slice(
 
   found = touching.find_contacts(@topology, @cutoffs, @frame.box, @frame.measured)
   @phase = :completed
+  @last_completed = frame_number
+  @current_number += 1
   Progress { missing_atoms: 0, episodes: @ledger.record(frame_number, found) }
 }
 
 // Says which frames may take a slice.
 fn Tracker.takes_slice(self, frame_number: Int, positions: [Point]) -> Bool {
   match @phase {
-    :filling => frame_number == @current_number()
-    :completed => @ledger.last_number == frame_number
+    :filling => frame_number == @current_number
+    :completed => frame_number == @last_completed
     // The completed frame's atoms have been overwritten, but an empty slice repeats none of them.
-    :discarded => @ledger.last_number == frame_number and positions.is_empty()
+    :discarded => frame_number == @last_completed and positions.is_empty()
     :not_begun | :finished => false
   }
 }
@@ -293,16 +300,15 @@ fn Tracker.takes_slice(self, frame_number: Int, positions: [Point]) -> Bool {
 // Drops the open frame, if there is one. Its number is never used again.
 export fn Tracker.discard_frame(edit self) {
   claim if old @phase is :filling {
-    @phase is :discarded and @discarded == old @discarded + [(old self).current_number()]
+    @phase is :discarded and @discarded == old @discarded + [old @current_number]
   } else {
     identical(self, old self)
   }
 
   if @phase is not :filling { return }
-  number = @current_number()
   @phase = :discarded
-  @discarded = proof_only(@discarded + [number])
-  @frames_discarded += 1
+  @discarded = proof_only(@discarded + [@current_number])
+  @current_number += 1
 }
 
 // Ends the run, and returns the episodes that this cuts off. The totals can still be read.
@@ -337,11 +343,8 @@ fn Tracker.open_frame(edit self, box: PeriodicBox) -> Int {
 
   @frame.begin(box)
   @phase = :filling
-  @current_number()
+  @current_number
 }
-
-// The number of the open frame, or else of the next.
-fn Tracker.current_number(self) -> Int { @ledger.frames + @frames_discarded }
 
 fn Tracker.check_between_frames(self) fails Problem {
   match @phase {

@@ -32,8 +32,6 @@ pub type Ledger {
   // The shortest separation that ends an episode.
   pub readonly min_gap: Int,
   pub readonly frames: Size = 0,
-  // The number of the frame that was recorded last.
-  pub readonly last_number: Int? = none,
   open: Map<Contact, Stretch> = Map(),
   counts: Map<Contact, Int> = Map(),
   // Every frame's contacts and number. Only the claims see these, and they're never stored.
@@ -41,7 +39,6 @@ pub type Ledger {
   pub readonly numbers: ProofOnly<List<Int>> = proof_only([]),
 }
   claim @min_gap >= 1 and @frames == @history.size == @numbers.size
-  claim @last_number == @numbers.last()
   claim every contact: Contact {
     (@counts.get(contact) else 0) == frames_held(@history, contact)
   }
@@ -79,7 +76,6 @@ pub fn Ledger.record(edit self, number: Int, contacts: Set<Contact>) -> List<Epi
   count_all(edit @counts, contacts)
   ended = remove_ended(edit @open, frame.index - min_gap)
   @frames += 1
-  @last_number = number
   @history = proof_only(@history + [contacts])
   @numbers = proof_only(@numbers + [number])
 
