@@ -5,6 +5,8 @@
 
 must only panic explicitly
 
+part src/call_rules
+
 import ./src/edges { BoxAngles, BoxEdges, BoxLengths }
 import ./src/episodes { Episode, Ledger, Total }
 import ./src/frame { Frame }
@@ -27,8 +29,6 @@ pub data Progress { missing_atoms: Int, episodes: List<Episode> }
 
 // What has become of the frame that was begun last, unless the run has finished.
 type Phase = not_begun | filling | completed | discarded | finished
-
-spec fn Phase.is_between_frames(self) -> Bool { self is :not_begun | :completed | :discarded }
 
 // Follows one run of a simulation.
 pub type Tracker {
@@ -101,13 +101,8 @@ export fn Tracker.new(roles: [Role], group_of_atom: [Int], settings: Settings) -
 
 // Opens the next frame in a rectangular box of its own, and returns its number. The first is 0.
 export fn Tracker.begin_frame(edit self, box: BoxSize) -> Int fails Problem {
-  claim succeeds == ((old @phase).is_between_frames() and box.is_valid())
-  claim if fails { identical(self, old self) } else { @frame.missing == @frame.measured.size }
-  claim if succeeds {
-    result == @current_number
-      and @phase is :filling
-      and identical(@frame.box, PeriodicBox.rectangular(box))
-  }
+  claim succeeds == ((old self).is_between_frames() and box.is_valid())
+  claim if fails { identical(self, old self) } else { @has_begun(result, :rectangular(box)) }
 
   @check_between_frames()
   @open_frame(PeriodicBox.from_sides(box))
@@ -123,15 +118,14 @@ export fn Tracker.begin_frame_with_edges(edit self, box: BoxEdges) -> Int fails 
     box.lengths().are_in_range() and not box.are_nearly_flat()
   }
 
-  claim succeeds == ((old @phase).is_between_frames() and is_valid)
-  claim if fails { identical(self, old self) } else { @frame.missing == @frame.measured.size }
-  claim if succeeds {
-    result == @current_number
-      and @phase is :filling
-      and identical(
-        @frame.box,
-        if box.are_along_axes() { :rectangular(sides) } else { :skewed(SkewedBox.new(box)) },
-      )
+  claim succeeds == ((old self).is_between_frames() and is_valid)
+  claim if fails {
+    identical(self, old self)
+  } else {
+    @has_begun(
+      result,
+      if box.are_along_axes() { :rectangular(sides) } else { :skewed(SkewedBox.new(box)) },
+    )
   }
 
   @check_between_frames()
@@ -150,15 +144,14 @@ export fn Tracker.begin_frame_with_angles(edit self, lengths: BoxLengths, angles
     lengths.are_in_range() and angles.make_a_box() and not box.are_nearly_flat()
   }
 
-  claim succeeds == ((old @phase).is_between_frames() and is_valid)
-  claim if fails { identical(self, old self) } else { @frame.missing == @frame.measured.size }
-  claim if succeeds {
-    result == @current_number
-      and @phase is :filling
-      and identical(
-        @frame.box,
-        if angles.are_right() { :rectangular(sides) } else { :skewed(SkewedBox.new(box)) },
-      )
+  claim succeeds == ((old self).is_between_frames() and is_valid)
+  claim if fails {
+    identical(self, old self)
+  } else {
+    @has_begun(
+      result,
+      if angles.are_right() { :rectangular(sides) } else { :skewed(SkewedBox.new(box)) },
+    )
   }
 
   @check_between_frames()
@@ -175,97 +168,48 @@ export fn Tracker.push_slice(
   first_atom: Int,
   positions: [Point],
 ) -> Progress fails Problem {
-  spec stop = first_atom + positions.size
-  spec is_open = old @phase is :filling and frame_number == old @current_number
-  spec is_just_completed =
-    (old @phase).is_between_frames() and (old @ledger.numbers).last() == frame_number
-  spec is_still_held = old @phase is :completed
+  spec was_open = old @phase is :filling
 
+  // A slice is accepted just when it's in turn and valid. One that's refused changes nothing.
   claim succeeds
-    == ((is_open or (is_just_completed and (is_still_held or positions.is_empty())))
-      and 0 <= first_atom
-      and stop <= @topology.group_of.size
-      and every point in positions {
-        point.x.is_finite() and point.y.is_finite() and point.z.is_finite()
-      }
-      and (old @frame).accepts(@topology.is_ignored, first_atom, positions))
+    == ((old self).is_in_turn(frame_number, positions)
+      and (old self).is_valid_slice(first_atom, positions))
+  claim if fails { identical(self, old self) }
 
   // No position that was sent for a discarded frame is ever counted.
   claim if @discarded.has(frame_number) { fails }
 
-  claim if fails or is_just_completed { identical(self, old self) }
-  claim if succeeds and is_just_completed { result == Progress { missing_atoms: 0, episodes: [] } }
+  // A slice that's late, or that only repeats atoms, changes nothing.
+  claim if not was_open or (old self).has_all_of(first_atom, positions) {
+    identical(self, old self)
+  }
+
+  claim if succeeds and not was_open { result.missing_atoms == 0 }
 
   // The slice's new atoms arrive at these positions, and the others are left alone.
-  claim if succeeds and old @phase is :filling {
+  claim if succeeds {
     @frame.has_gained(old @frame, @topology.is_ignored, first_atom, positions)
   }
 
   // No position that could make a contact is accepted and then lost, even if it's a repeat.
+  claim if succeeds { @agrees_with(first_atom, positions) }
+
+  // The frame stays open for as long as atoms are missing, and the caller is told how many.
+  claim if succeeds and was_open { @is_waiting_for(result.missing_atoms) }
+
+  // A frame is recorded just when it's completed, with the contacts of the atoms that it holds.
+  claim if was_open and @phase is :completed {
+    @has_recorded(old @ledger, frame_number)
+  } else {
+    identical(@ledger, old @ledger)
+  }
+
+  // Each episode is returned once, by the slice that completes the frame that ends it.
   claim if succeeds {
-    every at, point in positions {
-      atom = first_atom + at
-      @topology.is_ignored[atom] or @frame.is_same_place(atom, point)
-    }
-  }
-
-  // In a rectangular box, an atom is kept just as it would be if this copy had come first.
-  claim if succeeds and @frame.box is :rectangular(size) {
-    every at, point in positions {
-      atom = first_atom + at
-      @topology.is_ignored[atom] or identical(@frame.measured[atom], size.centered_image(point))
-    }
-  }
-
-  // A slice with nothing new changes nothing, unless it completes a frame that has no atoms.
-  claim if succeeds
-      and @topology.group_of.size > 0
-      and not (old @frame.has_arrived)[first_atom..stop].has(false) {
-    identical(self, old self)
-  }
-
-  // The frame stays open for as long as atoms are missing.
-  claim if succeeds and is_open {
-    result.missing_atoms == @frame.has_arrived.count(arrived => not arrived)
-      and @phase == if result.missing_atoms > 0 { Phase.filling } else { Phase.completed }
-  }
-
-  // What's recorded is the contacts of those positions, in that box and with the run's cutoffs.
-  claim if succeeds and result.missing_atoms == 0 and old @phase is :filling {
-    every contact: Contact {
-      @ledger.history[old @ledger.frames].has(contact)
-        == touching.snapshot(@topology, @cutoffs, @frame.box, @frame.measured).has(contact)
-    }
-  }
-
-  // A frame is counted just when its last atom arrives, and earlier ones stay as they were.
-  claim identical(@ledger.history[..old @ledger.frames], old @ledger.history)
-  claim if succeeds and is_open {
-    @ledger.frames == old @ledger.frames + Int(not @frame.has_arrived.has(false))
-  }
-
-  claim @ledger.numbers
-    == if @ledger.frames > old @ledger.frames {
-      old @ledger.numbers + [frame_number]
+    if was_open and @phase is :completed {
+      @have_just_ended(result.episodes)
     } else {
-      old @ledger.numbers
-    }
-
-  claim if succeeds {
-    every episode in result.episodes {
-      episodes.is_episode(@ledger.history, @ledger.numbers, @ledger.min_gap, episode)
-    }
-  }
-
-  claim if succeeds {
-    episodes.is_in_order(result.episodes.map(episode => episode.contact))
-  }
-
-  claim if succeeds and @ledger.frames == old @ledger.frames { result.episodes.is_empty() }
-  claim if succeeds and @ledger.frames > old @ledger.frames {
-    every contact: Contact {
-      result.episodes.count(episode => episode.contact == contact)
-        == Int(episodes.has_just_ended(@ledger.history, @ledger.min_gap, contact))
+      result.episodes.is_empty()
     }
   }
 
@@ -313,7 +257,7 @@ export fn Tracker.discard_frame(edit self) {
 
 // Ends the run, and returns the episodes that this cuts off. The totals can still be read.
 export fn Tracker.finish(edit self) -> List<Episode> fails Problem {
-  claim succeeds == ((old @phase).is_between_frames())
+  claim succeeds == (old self).is_between_frames()
   claim if fails { identical(self, old self) }
   claim if succeeds { result == @ledger.unfinished() and @phase is :finished }
 

@@ -83,6 +83,7 @@ pub spec fn Frame.has_gained(
   slice: [Point],
 ) -> Bool {
   identical(@box, before.box)
+    and (if @box is :rectangular(_) { identical(@as_pushed, before.as_pushed) })
     and @measured.size == before.measured.size == is_ignored.size
     and every atom in 0..@measured.size {
       is_in_slice = first_atom <= atom < first_atom + slice.size
