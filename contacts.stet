@@ -129,7 +129,9 @@ export fn Tracker.begin_frame_with_edges(edit self, box: BoxEdges) -> Int fails 
   }
 
   @check_between_frames()
-  @open_frame(PeriodicBox.from_edges(box))
+  periodic = PeriodicBox.from_edges(box)
+  @frame.make_room_for(periodic)
+  @open_frame(periodic)
 }
 
 // Like `begin_frame`, for a box of any shape. Edge a points along +x, b lies in the xy plane with
@@ -155,7 +157,9 @@ export fn Tracker.begin_frame_with_angles(edit self, lengths: BoxLengths, angles
   }
 
   @check_between_frames()
-  @open_frame(PeriodicBox.from_angles(lengths, angles))
+  periodic = PeriodicBox.from_angles(lengths, angles)
+  @frame.make_room_for(periodic)
+  @open_frame(periodic)
 }
 
 // Adds the positions of atoms `first_atom`, `first_atom + 1` and so on to the open frame. Slices
@@ -283,7 +287,7 @@ export fn Tracker.frames_completed(self) -> Int {
 export fn describe(refusal: Problem) -> Text { "{refusal}" }
 
 fn Tracker.open_frame(edit self, box: PeriodicBox) -> Int {
-  proved require box.is_valid()
+  proved require box.is_valid(), @frame.has_room_for(box)
 
   @frame.begin(box)
   @phase = :filling

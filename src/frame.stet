@@ -33,15 +33,24 @@ pub fn Frame.new(atom_count: Size) -> Frame {
   }
 }
 
-// Starts again in this box, with no atoms. The memory is reused.
-pub fn Frame.begin(edit self, box: PeriodicBox) {
-  proved require box.is_valid()
+pub spec fn Frame.has_room_for(self, box: PeriodicBox) -> Bool {
+  box is :rectangular(_) or @as_pushed.size == @measured.size
+}
 
-  claim identical(@box, box) and @missing == @measured.size
+// This isn't part of `begin`, since contacts.h promises that `begin_frame` never uses the heap.
+pub fn Frame.make_room_for(edit self, box: PeriodicBox) {
+  claim @has_room_for(box)
 
   if box is :skewed(_) and @as_pushed.size != @measured.size {
     @as_pushed = List.filled(@measured.size, origin)
   }
+}
+
+// Starts again in this box, with no atoms. The memory is reused.
+pub fn Frame.begin(edit self, box: PeriodicBox) {
+  proved require box.is_valid(), @has_room_for(box)
+
+  claim identical(@box, box) and @missing == @measured.size
 
   @box = box
   @has_arrived.fill(false)

@@ -49,7 +49,9 @@ test "a skewed box tells an atom's images from places just beside them" (seed: u
   var rng = random.new(seed)
   given = other_edges(edit rng, whole_box(edit rng))
   var frame = Frame.new(1)
-  frame.begin(:skewed(SkewedBox.new(given)))
+  skewed = PeriodicBox.skewed(SkewedBox.new(given))
+  frame.make_room_for(skewed)
+  frame.begin(skewed)
 
   // These fractions add exactly. Without them the point is often on a face.
   fractions = Point { x: 12_345.0, y: 54_321.0, z: 31_415.0 } / 65_536.0

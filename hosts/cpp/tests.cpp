@@ -397,6 +397,9 @@ void test_skewed_refusals_say_why() {
 // Callers may have stored these numbers, so new reasons go at the end.
 static_assert(contacts_Problem_run_finished == 9);
 
+// contacts.h only defines this for as long as `begin_frame` can't use the heap, panic or hang.
+static_assert(contacts_stet_finishes_Tracker_begin_frame > 0);
+
 }  // namespace
 
 int main() {
