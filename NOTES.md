@@ -19,7 +19,7 @@ None.
 - Two ligands, or two parts of the protein, never make a contact.
 - A bridge's water may use a different atom for each end. A chain of two waters isn't a bridge.
 - A grace period of 0 acts like one of 1, since a separation lasts at least a frame.
-- One frame is open at a time, and each starts with no atoms.
+- Each frame starts with no atoms, so an atom that hasn't moved still has to be pushed again.
 - A slice that comes after its frame's last atom is checked in that frame's own box. If the next frame is begun and discarded, only an empty slice is accepted again.
 - An empty slice's `first_atom` may be from 0 to the number of atoms.
 - A system with no atoms still needs an empty slice to complete each frame.
